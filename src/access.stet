@@ -1,0 +1,50 @@
+// Who is calling, and which rows they may reach. A statement can only name a table by one of these
+// functions, and each takes the caller who may use it.
+
+import json { Json }
+import keys
+import sql { Row }
+import server/auth
+import server/http { SignedIn }
+import server/tables
+import server/verbs
+
+// ## Callers
+
+// In order of rank, since the library knows a role by its number.
+pub type Role = member | staff | whip
+pub Role is Json
+pub Role is Row
+
+// The whip may do all that staff may, and also publishes drafts and manages accounts.
+pub check Whip {}
+
+pub Whip is verbs.Caller<Text> {
+  checks = ["whip"]
+  role = Int(Role.whip)
+  fn admit(take _by: http.Staff<Text>, _given: (), edit _tx: verbs.NoDatabase) -> Whip { Whip {} }
+}
+
+// The first migration adds this account, which is a whip's.
+const admin_id: Str = "1"
+
+pub fn sign_in(request: http.SignInRequest, admin_token: keys.Key) -> auth.SignIn<Text> {
+  proof = auth.verify_key("ADMIN_TOKEN", request.bearer(), admin_token) catch e {
+    return auth.key_unavailable(e)
+  }
+
+  auth.by_proof_lookup(proof, _ => :found(copy admin_id, Int(Role.whip)))
+}
+
+// ## Tables
+
+pub type AllRows<T> = sql.Writable<T, sql.Everyone>
+
+pub type Accounts {}
+
+Accounts is tables.Shared {
+  name = "account"
+  fixed = ["role"]
+}
+
+pub fn accounts(_: Whip) -> AllRows<Accounts> { Accounts.rows() }
