@@ -1,16 +1,34 @@
-// The whip adds accounts for the office.
+// The whip adds accounts for the office, and hands out everyone's tokens.
 import json { Json }
 import sql { Row }
-import server/db { Tx }
+import server/auth
+import server/db { Page, Tx }
 import server/http { Created }
+import server/owned
 import server/row
 import server/verbs { Verbs }
-import ./access { Whip }
+import ./access { Role, Whip }
 
-pub fn add_routes(edit router: http.Router<Text>) { router.change("POST /accounts", add_account) }
+pub fn add_routes(edit router: http.Router<Text>) {
+  router.read("GET /accounts", list_accounts)
+  router.change("POST /accounts", add_account)
+
+  // A token is never stored, so a retry can't be sent the same one. It gets a new one.
+  router.change("POST /accounts/:id/token", replace_token, key: :ignored)
+  router.change("DELETE /accounts/:id/token", revoke_token)
+}
+
+// Reads a list's `after` and `limit` from the query string.
+pub type Paging = owned.Wanted<100>
 
 pub type Name = Text where it.char_count() <= 200 and not it.is_blank()
 pub data Added is Json, Row { id: Int }
+
+data Account is Json, Row { id: Int, name: Text, role: Role }
+
+fn list_accounts(whip: Whip, paging: Paging) -> Page<Account> {
+  db.page<Account>(access.accounts(whip), "id", paging.page())
+}
 
 type OfficeRole = staff | whip
 OfficeRole is Row
@@ -21,4 +39,15 @@ fn add_account(whip: Whip, edit tx: Tx, new: NewAccount) -> Created<Added> {
   Created(row.required(tx.execute_one<Added>("""
     insert into {access.accounts(whip)} (name, role) values ({new.name}, {new.role}) returning id
     """)))
+}
+
+// The account's last token stops working.
+fn replace_token(whip: Whip, edit tx: Tx, id: Int) -> http.Response {
+  token = auth.new_token()
+  tx.must_change("update {access.accounts(whip)} set token_hash = {token.hash} where id = {id}")
+  http.json_with_token(201, "token", token)
+}
+
+fn revoke_token(whip: Whip, edit tx: Tx, id: Int) {
+  tx.must_change("update {access.accounts(whip)} set token_hash = null where id = {id}")
 }

@@ -1,5 +1,5 @@
 import server/scenarios { anonymous }
-import ./scenes { whip, with_server }
+import ./scenes { add_to_office, sign_in, whip, with_server }
 
 with scenarios
 
@@ -10,5 +10,29 @@ test "the whip adds an account for the office" {
     expect anonymous().post("/accounts", body).status() == 401
     expect whip().post("/accounts", `{"name":" ","role":"staff"}`).status() == 400
     expect whip().post("/accounts", `{"name":"Ann","role":"member"}`).status() == 400
+  })
+}
+
+test "staff can't manage accounts" {
+  with_server(() => {
+    sam = add_to_office("Sam", "staff")
+    expect sam.get("/accounts").status() == 403
+    expect sam.post("/accounts", `{"name":"Sam","role":"whip"}`).status() == 403
+    expect sam.post("/accounts/1/token", "").status() == 403
+    expect sam.delete("/accounts/1/token").status() == 403
+  })
+}
+
+test "a token stops working once it's replaced or revoked" {
+  with_server(() => {
+    first = add_to_office("Wyn", "whip")
+    expect first.get("/accounts").json_at("items.1") == `{"id":2,"name":"Wyn","role":"whip"}`
+
+    second = sign_in("Wyn again", 2)
+    expect first.get("/accounts").status() == 401 and second.get("/accounts").status() == 200
+
+    expect whip().delete("/accounts/2/token").status() == 204
+    expect second.get("/accounts").status() == 401
+    expect whip().post("/accounts/9/token", "").status() == 404
   })
 }

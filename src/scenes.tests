@@ -1,5 +1,6 @@
 // Helpers for tests that run the real server beside an empty database, on a simulated network and
 // clock.
+import json
 import server/db { Schema }
 import server/scenarios { TestClient, as_user }
 import server/test_db
@@ -17,3 +18,12 @@ fn with_token(name: Str, token: Str) -> TestClient {
 }
 
 pub fn whip() -> TestClient { with_token("whip", admin_token) }
+
+pub fn sign_in(name: Str, id: Int) -> TestClient {
+  with_token(name, whip().post("/accounts/{id}/token", "").text_at("token"))
+}
+
+pub fn add_to_office(name: Str, role: Str) -> TestClient {
+  body = json.object().put("name", name).put("role", role).finish()
+  sign_in(name, whip().post("/accounts", body).int_at("id"))
+}
