@@ -5,7 +5,7 @@ import json { Json }
 import keys
 import sql { Row }
 import server/auth
-import server/http { SignedIn }
+import server/http { Staff }
 import server/tables
 import server/verbs
 
@@ -22,7 +22,7 @@ pub check Whip {}
 pub Whip is verbs.Caller<Text> {
   checks = ["whip"]
   role = Int(Role.whip)
-  fn admit(take _by: http.Staff<Text>, _given: (), edit _tx: verbs.NoDatabase) -> Whip { Whip {} }
+  fn admit(take _by: Staff<Text>, _given: (), edit _tx: verbs.NoDatabase) -> Whip { Whip {} }
 }
 
 // The first migration adds this account, which is a whip's.
@@ -58,3 +58,24 @@ Accounts is tables.Shared {
 }
 
 pub fn accounts(_: Whip) -> AllRows<Accounts> { Accounts.rows() }
+
+// Staff enter members, but can't make or change an account of the office's.
+pub fn member_accounts(_: Staff<Text>) -> AllRows<Accounts> {
+  Accounts.rows().restrict_to("role = 'member'")
+}
+
+pub data MemberName is Row { id: Int, name: Text }
+
+pub fn member_names() -> sql.Rows<MemberName> {
+  "select id, name from {Accounts.rows()} where role = 'member'"
+}
+
+pub type Members {}
+
+Members is tables.Shared {
+  name = "member"
+  fixed = ["id"]
+}
+
+pub fn members() -> sql.Rows<Members> { Members.rows().read_only() }
+pub fn editable_members(_: Staff<Text>) -> AllRows<Members> { Members.rows() }

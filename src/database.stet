@@ -22,5 +22,13 @@ pub Migrations is db.Schema {
         insert into account (name, role) values ('admin', 'whip')
         """,
     ),
+    db.step(
+      "create_member",
+      """
+        create table member (
+          id bigint primary key references account,
+          workload_limit integer not null check (workload_limit >= 0))
+        """,
+    ),
   ]
 }

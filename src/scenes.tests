@@ -27,3 +27,8 @@ pub fn add_to_office(name: Str, role: Str) -> TestClient {
   body = json.object().put("name", name).put("role", role).finish()
   sign_in(name, whip().post("/accounts", body).int_at("id"))
 }
+
+pub fn new_member(name: Str, workload_limit: Int = 5) -> Int {
+  body = json.object().put("name", name).put("workload_limit", workload_limit).finish()
+  whip().post("/members", body).int_at("id")
+}
