@@ -79,3 +79,13 @@ Members is tables.Shared {
 
 pub fn members() -> sql.Rows<Members> { Members.rows().read_only() }
 pub fn editable_members(_: Staff<Text>) -> AllRows<Members> { Members.rows() }
+
+pub type Committees {}
+
+Committees is tables.Shared {
+  name = "committee"
+  fixed = ["parent_id"]
+}
+
+pub fn committees() -> sql.Rows<Committees> { Committees.rows().read_only() }
+pub fn editable_committees(_: Staff<Text>) -> AllRows<Committees> { Committees.rows() }

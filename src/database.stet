@@ -30,5 +30,17 @@ pub Migrations is db.Schema {
           workload_limit integer not null check (workload_limit >= 0))
         """,
     ),
+    db.step(
+      "create_committee",
+      """
+        create table committee (
+          id bigserial primary key,
+          name text not null,
+          parent_id bigint references committee,
+          places integer not null check (places >= 0),
+          substitute_places integer not null check (substitute_places >= 0));
+        create index committee_by_parent on committee (parent_id)
+        """,
+    ),
   ]
 }

@@ -32,3 +32,9 @@ pub fn new_member(name: Str, workload_limit: Int = 5) -> Int {
   body = json.object().put("name", name).put("workload_limit", workload_limit).finish()
   whip().post("/members", body).int_at("id")
 }
+
+// It has one place for a substitute.
+pub fn new_committee(name: Str, places: Int, parent_id: Int? = none) -> Int {
+  body = json.object().put("name", name).put("parent_id", parent_id).put("places", places)
+  whip().post("/committees", body.put("substitute_places", 1).finish()).int_at("id")
+}
