@@ -1,4 +1,5 @@
-// The chamber's members and committees, and the limits that the office has entered for them.
+// The chamber's members and committees, the limits that the office has entered for them, and the
+// posts that members hold.
 import json { Json }
 import sql { Row }
 
@@ -27,3 +28,36 @@ pub data Committee {
 
 pub Committee is Json { writes_null = true }
 pub Committee is Row
+
+// A chair is a post of its own, which is held on top of a place as a member.
+pub type Kind = member | substitute | chair
+pub Kind is Json
+pub Kind is Row
+
+pub data Post is Json, Row { committee_id: CommitteeId, member_id: MemberId, kind: Kind }
+
+// Who holds which posts, in the whole chamber.
+pub type Arrangement = Set<Post>
+
+pub data Chamber {
+  committees: Map<CommitteeId, Committee>,
+  workload_limits: Map<MemberId, WorkloadLimit>,
+}
+
+pub fn Committee.places_for(self, kind: Kind) -> Int {
+  match kind {
+    :member => @places
+    :substitute => @substitute_places
+    :chair => 1
+  }
+}
+
+// The same member's post of another kind, on the same committee.
+pub fn Post.with_kind(self, kind: Kind) -> Post { Post { ..self, kind } }
+
+// The place that a member has to hold in order to hold this post, if there is one.
+pub fn Chamber.place_needed_for(self, post: Post) -> Post? {
+  if post.kind is :chair { return post.with_kind(:member) }
+  committee = @committees.get(post.committee_id) else panic("a post's committee is in the chamber")
+  Post { committee_id: try committee.parent_id, member_id: post.member_id, kind: :member }
+}
