@@ -89,3 +89,8 @@ Committees is tables.Shared {
 
 pub fn committees() -> sql.Rows<Committees> { Committees.rows().read_only() }
 pub fn editable_committees(_: Staff<Text>) -> AllRows<Committees> { Committees.rows() }
+
+pub type Posts {}
+Posts is tables.Shared { name = "post" }
+
+pub fn posts() -> sql.Rows<Posts> { Posts.rows().read_only() }

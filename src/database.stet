@@ -1,5 +1,6 @@
 // The tables, and the rules that the database keeps whichever route writes to them.
 import server/db
+import server/db_rules
 import server/idempotency_sql
 
 pub type Migrations {}
@@ -40,6 +41,60 @@ pub Migrations is db.Schema {
           places integer not null check (places >= 0),
           substitute_places integer not null check (substitute_places >= 0));
         create index committee_by_parent on committee (parent_id)
+        """,
+    ),
+    db.step(
+      "create_post",
+      """
+        create table post (
+          committee_id bigint not null references committee,
+          member_id bigint not null references member,
+          kind text not null check (kind in ('member', 'substitute', 'chair')),
+          primary key (committee_id, member_id, kind));
+        create index post_by_member on post (member_id);
+        create unique index one_chair on post (committee_id) where kind = 'chair';
+        create unique index one_place_each on post (committee_id, member_id) where kind <> 'chair'
+        """,
+    ),
+
+    // These two have a message because staff can run into them, by lowering a limit.
+    db_rules.always(
+      "committee_has_places",
+      "committee",
+      """
+        places >= (select count(*) from post where committee_id = committee.id and kind = 'member')
+        and substitute_places >=
+          (select count(*) from post where committee_id = committee.id and kind = 'substitute')
+        """,
+      message: "The committee would have fewer places than are filled.",
+    ),
+    db_rules.always(
+      "member_within_workload",
+      "member",
+      "workload_limit >= (select count(*) from post where member_id = member.id)",
+      message: "The member would hold more posts than their workload limit.",
+    ),
+    db_rules.always(
+      "chair_sits_on_committee",
+      "post",
+      """
+        kind <> 'chair' or exists (
+          select 1 from post place
+          where place.committee_id = post.committee_id and place.member_id = post.member_id
+            and place.kind = 'member')
+        """,
+    ),
+    db_rules.always(
+      "sits_on_parent",
+      "post",
+      """
+        not exists (
+          select 1 from committee
+          where committee.id = post.committee_id and committee.parent_id is not null
+            and not exists (
+              select 1 from post place
+              where place.committee_id = committee.parent_id and place.member_id = post.member_id
+                and place.kind = 'member'))
         """,
     ),
   ]

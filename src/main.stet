@@ -11,6 +11,7 @@ import server/http
 import ./access { Role }
 import ./accounts
 import ./database
+import ./posts
 import ./committees
 import ./members
 
@@ -18,6 +19,7 @@ fn add_routes(edit router: http.Router<Text>) {
   accounts.add_routes(edit router)
   members.add_routes(edit router)
   committees.add_routes(edit router)
+  posts.add_routes(edit router)
   router.health("/healthz", () => true)
 }
 

@@ -1,6 +1,7 @@
 // Helpers for tests that run the real server beside an empty database, on a simulated network and
 // clock.
 import json
+import sql
 import server/db { Schema }
 import server/scenarios { TestClient, as_user }
 import server/test_db
@@ -9,8 +10,14 @@ import ./main
 
 const admin_token: Str = "the-admin-token-for-tests"
 
+const settings: [Str] = ["ADMIN_TOKEN={admin_token}"]
+
 pub fn with_server(scene: fn()) {
-  test_db.run(main.main, database.Migrations.steps, settings: ["ADMIN_TOKEN={admin_token}"], scene)
+  test_db.run(main.main, database.Migrations.steps, settings: settings, scene)
+}
+
+pub fn with_rows(rows: Sql, scene: fn()) {
+  test_db.run(main.main, database.Migrations.steps, settings: settings, inserts: [rows], scene)
 }
 
 fn with_token(name: Str, token: Str) -> TestClient {
@@ -37,4 +44,12 @@ pub fn new_member(name: Str, workload_limit: Int = 5) -> Int {
 pub fn new_committee(name: Str, places: Int, parent_id: Int? = none) -> Int {
   body = json.object().put("name", name).put("parent_id", parent_id).put("places", places)
   whip().post("/committees", body.put("substitute_places", 1).finish()).int_at("id")
+}
+
+// A member's published posts, each as in "chair of 1".
+pub fn posts_of(member_id: Int) -> List<Text> {
+  reply = whip().get("/posts?member_id={member_id}")
+  List.filled_by(reply.int_at("items.size"), at => {
+    "{reply.text_at("items.{at}.kind")} of {reply.int_at("items.{at}.committee_id")}"
+  })
 }
