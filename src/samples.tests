@@ -1,5 +1,5 @@
 // A small chamber for the tests of the rules, which don't run the server.
-import ./chamber { Chamber, Committee, CommitteeId, Kind, MemberId, Post }
+import ./chamber { Arrangement, Chamber, Committee, CommitteeId, Kind, MemberId, Post }
 
 pub type Person = ann | bo | cy
 pub type Panel = finance | tax | health  // Tax is a subcommittee of Finance.
@@ -29,4 +29,17 @@ pub fn small_chamber() -> Chamber {
     ),
     workload_limits: Map.of(Person.all, person => (person.id(), 4)),
   }
+}
+
+// Ann chairs Finance and Tax, Bo fills Finance's other place, and Cy sits on Health.
+pub fn published() -> Arrangement {
+  Set.of([
+    post(:ann, :finance),
+    post(:ann, :finance, :chair),
+    post(:ann, :tax),
+    post(:ann, :tax, :chair),
+    post(:bo, :finance),
+    post(:bo, :tax, :substitute),
+    post(:cy, :health),
+  ])
 }
