@@ -18,6 +18,14 @@ pub data Loss is Json { post: Post, reason: Reason }
 pub data Changes is Json { gained: List<Post>, lost: List<Loss> }
 
 pub fn Moves.changes(self, chamber: Chamber, before: Arrangement) -> Changes {
+  claim every post: Post {
+    result.gained.has(post) == (@appointed.has(post) and not before.has(post))
+  }
+
+  claim every post: Post {
+    result.loses(post) == (before.has(post) and @ends(chamber, post))
+  }
+
   new_chairs = Set.of(@appointed.filter_map(post => {
     if post.kind is :chair { post.committee_id } else { none }
   }))
@@ -38,6 +46,9 @@ fn Moves.reason_to_end(
   new_chairs: Set<CommitteeId>,
   post: Post,
 ) -> Reason? {
+  proved require every id: CommitteeId { new_chairs.has(id) == @appoints_chair_of(id) }
+  claim (result is not none) == @ends(chamber, post)
+
   if @appointed.has(post) { return none }
   if @removed.has(post) { return :removed }
   if @released.has(post.member_id) { return :released }
@@ -58,5 +69,51 @@ fn Moves.asks_to_end(self, post: Post) -> Bool {
 }
 
 pub fn Changes.applied_to(self, before: Arrangement) -> Arrangement {
+  claim every post: Post {
+    result.has(post) == (@gained.has(post) or before.has(post) and not @loses(post))
+  }
+
   before.difference(Set.of(@lost.map(loss => loss.post))).union(Set.of(@gained))
+}
+
+// ## Terms for claims
+
+pub spec fn Changes.loses(self, post: Post) -> Bool { @lost.any(loss => loss.post == post) }
+
+pub spec fn Moves.asks_for_end_of(self, post: Post) -> Bool {
+  @removed.has(post) or @released.has(post.member_id)
+}
+
+pub spec fn Moves.appoints_chair_of(self, id: CommitteeId) -> Bool {
+  any post in @appointed { post.kind == :chair and post.committee_id == id }
+}
+
+spec fn place_on(committee_id: CommitteeId, member_id: MemberId) -> Post {
+  Post { committee_id, member_id, kind: :member }
+}
+
+spec fn Moves.drops(self, post: Post) -> Bool {
+  not @appointed.has(post) and @asks_for_end_of(post)
+}
+
+spec fn Moves.drops_from(self, chamber: Chamber, place: Post) -> Bool {
+  not @appointed.has(place)
+    and (@asks_for_end_of(place)
+      or chamber.committees.get(place.committee_id)?.parent_id is some(parent_id)
+        and @drops(place_on(parent_id, place.member_id)))
+}
+
+// Whether the moves end a post that's held.
+pub spec fn Moves.ends(self, chamber: Chamber, post: Post) -> Bool {
+  if @appointed.has(post) { return false }
+  if @asks_for_end_of(post) { return true }
+
+  place = place_on(post.committee_id, post.member_id)
+  if post.kind == :chair {
+    return @appoints_chair_of(post.committee_id) or @drops_from(chamber, place)
+  }
+
+  post.kind == :substitute and @appointed.has(place)
+    or chamber.committees.get(post.committee_id)?.parent_id is some(parent_id)
+      and @drops_from(chamber, place_on(parent_id, post.member_id))
 }

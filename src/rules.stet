@@ -22,14 +22,16 @@ pub spec fn sits_on(posts: Arrangement, member_id: MemberId, committee_id: Commi
   posts.has(Post { committee_id, member_id, kind: :member })
 }
 
-// Every chair sits on their committee, and everyone on a subcommittee sits on its parent.
+// A chair sits on their committee, and anyone on a subcommittee sits on its parent.
+pub spec fn belongs(chamber: Chamber, posts: Arrangement, post: Post) -> Bool {
+  (post.kind != :chair or sits_on(posts, post.member_id, post.committee_id))
+    and if chamber.committees.get(post.committee_id)?.parent_id is some(parent_id) {
+      sits_on(posts, post.member_id, parent_id)
+    }
+}
+
 pub spec fn everyone_belongs(chamber: Chamber, posts: Arrangement) -> Bool {
-  every post in posts {
-    (post.kind != :chair or sits_on(posts, post.member_id, post.committee_id))
-      and if chamber.committees.get(post.committee_id)?.parent_id is some(parent_id) {
-        sits_on(posts, post.member_id, parent_id)
-      }
-  }
+  every post in posts { belongs(chamber, posts, post) }
 }
 
 pub spec fn nobody_substitutes_for_themselves(posts: Arrangement) -> Bool {
@@ -52,6 +54,7 @@ pub type Problem =
   | over_workload(OverWorkload)
   | missing_place(MissingPlace)
   | member_and_substitute(Post)
+  | not_held(Post)  // A draft removes a post that nobody holds.
 
 pub Problem is Json { tag = :member("type") }
 

@@ -1,0 +1,73 @@
+// A plan is a draft's moves, worked out against the published arrangement and judged as a whole.
+import ./chamber { Arrangement, Chamber, Post }
+import ./reshuffle { Changes, Moves }
+import ./rules { Problem, belongs, everyone_belongs, is_allowed, sits_on }
+
+// Only `plan` makes one, so its parts always agree.
+pub type Plan {
+  pub readonly chamber: Chamber,
+  pub readonly before: Arrangement,
+  pub readonly changes: Changes,
+  pub readonly after: Arrangement,
+  pub readonly problems: List<Problem>,
+}
+  claim if @problems.is_empty() { is_allowed(@chamber, @after) }
+
+  // The changes are what's saved, and they lead to the arrangement that was judged.
+  claim every post: Post {
+    @after.has(post)
+      == (@changes.gained.has(post) or @before.has(post) and not @changes.loses(post))
+  }
+
+pub fn plan(take chamber: Chamber, take before: Arrangement, moves: Moves) -> Plan {
+  claim identical(result.chamber, old chamber) and identical(result.before, old before)
+
+  // Only the final arrangement is judged, and a good one is never refused.
+  claim result.problems.is_empty()
+    == (is_allowed(result.chamber, result.after) and result.before.has_all(moves.removed))
+
+  // Every move takes effect, and nobody gains a post in any other way.
+  claim every post in moves.appointed { result.after.has(post) }
+  claim every post in result.after {
+    moves.appointed.has(post) or result.before.has(post) and not moves.asks_for_end_of(post)
+  }
+
+  // Nobody loses a post that they could have kept.
+  claim every post in result.before {
+    result.after.has(post)
+      or moves.asks_for_end_of(post)
+      or can_not_be_kept(result.chamber, result.after, post)
+  }
+
+  // No removal is missed, so only an appointment can leave someone without a place that they need.
+  claim if has_two_levels(result.chamber) and everyone_belongs(result.chamber, result.before) {
+    everyone_belongs(result.chamber, result.after)
+      or any post in moves.appointed { not belongs(result.chamber, result.after, post) }
+  }
+
+  changes = moves.changes(chamber, before)
+  after = changes.applied_to(before)
+
+  // Removing a post that isn't held is likely a slip, which would leave the real post in place.
+  slips = moves.removed.filter_map(post => {
+    if before.has(post) { none } else { Problem.not_held(post) }
+  })
+
+  problems = rules.problems(chamber, after) + slips
+  Plan { chamber, before, changes, after, problems }
+}
+
+// Whether `post` would break a rule if it were held beside `others`.
+spec fn can_not_be_kept(chamber: Chamber, others: Arrangement, post: Post) -> Bool {
+  not belongs(chamber, others, post)
+    or post.kind == :substitute and sits_on(others, post.member_id, post.committee_id)
+    or post.kind == :chair and any other in others {
+      other.kind == :chair and other.committee_id == post.committee_id
+    }
+}
+
+spec fn has_two_levels(chamber: Chamber) -> Bool {
+  every _, committee in chamber.committees {
+    if committee.parent_id is some(id) { chamber.committees.get(id)?.parent_id is none }
+  }
+}
