@@ -46,6 +46,10 @@ pub fn sign_in(request: http.SignInRequest, admin_token: keys.Key) -> auth.SignI
   })
 }
 
+pub fn account_id(caller_id: Str) -> Int {
+  caller_id.to_int() else panic("sign_in names each caller by their account's id")
+}
+
 // ## Tables
 
 pub type AllRows<T> = sql.Writable<T, sql.Everyone>
@@ -94,3 +98,12 @@ pub type Posts {}
 Posts is tables.Shared { name = "post" }
 
 pub fn posts() -> sql.Rows<Posts> { Posts.rows().read_only() }
+
+pub type Drafts {}
+
+Drafts is tables.Shared {
+  name = "draft"
+  fixed = ["author_id"]
+}
+
+pub fn drafts(_: Staff<Text>) -> AllRows<Drafts> { Drafts.rows() }

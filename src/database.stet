@@ -97,5 +97,18 @@ pub Migrations is db.Schema {
                 and place.kind = 'member'))
         """,
     ),
+    db.step(
+      "create_draft",
+      """
+        create table draft (
+          id bigserial primary key,
+          title text not null,
+          author_id bigint not null references account,
+          status text not null default 'open' check (status in ('open', 'published', 'overtaken')),
+          revision bigint not null default 0);
+        create index draft_by_status on draft (status, id)
+        """,
+    ),
+    db_rules.on_update("closed_draft_is_final", "draft", "old.status = 'open'"),
   ]
 }

@@ -11,6 +11,7 @@ import server/http
 import ./access { Role }
 import ./accounts
 import ./database
+import ./drafts
 import ./posts
 import ./committees
 import ./members
@@ -20,6 +21,7 @@ fn add_routes(edit router: http.Router<Text>) {
   members.add_routes(edit router)
   committees.add_routes(edit router)
   posts.add_routes(edit router)
+  drafts.add_routes(edit router)
   router.health("/healthz", () => true)
 }
 

@@ -53,3 +53,7 @@ pub fn posts_of(member_id: Int) -> List<Text> {
     "{reply.text_at("items.{at}.kind")} of {reply.int_at("items.{at}.committee_id")}"
   })
 }
+
+pub fn new_draft() -> Int {
+  whip().post("/drafts", `{"title":"A secret plan"}`).int_at("id")
+}

@@ -1,0 +1,64 @@
+// Drafts, which the whole office shares and no member can see.
+import error
+import json { Json }
+import sql { Row }
+import server/db { Page, Tx }
+import server/http { Created, Staff }
+import server/row
+import server/verbs { Verbs }
+import ./access
+import ./accounts { Added, Name, Paging }
+
+pub fn add_routes(edit router: http.Router<Text>) {
+  router.read("GET /drafts", list_drafts)
+  router.change("POST /drafts", add_draft)
+  router.read("GET /drafts/:id", show_draft)
+  router.change("DELETE /drafts/:id", discard_draft)
+}
+
+// Publishing one draft looks at all the others that are open.
+const max_open_drafts = 100
+
+// Only an open draft can change, and the other two are final.
+pub type Status = open | published | overtaken
+pub Status is Json
+pub Status is Row
+
+// `revision` goes up each time that the moves change.
+pub data Draft is Json, Row { id: Int, title: Text, author_id: Int, status: Status, revision: Int }
+
+data Filter is http.Query { status: Status? = none }
+
+fn list_drafts(staff: Staff<Text>, filter: Filter, paging: Paging) -> Page<Draft> {
+  var rows = access.drafts(staff)
+  if filter.status is some(status) { rows = rows.where("status = {status}") }
+  db.page<Draft>(rows, "id desc", paging.page())
+}
+
+fn show_draft(staff: Staff<Text>, id: Int) -> Draft {
+  error.found(db.find<Draft>(access.drafts(staff), id))
+}
+
+data NewDraft is Json { title: Name }
+
+fn add_draft(staff: Staff<Text>, edit tx: Tx, new: NewDraft) -> Created<Added> {
+  drafts = access.drafts(staff)
+  open = row.required(tx.one<Int>("select count(*) from {drafts} where status = 'open'"))
+  if open >= max_open_drafts {
+    fail error.conflict("Too many drafts are open. Discard one first.", code: "too_many_drafts")
+  }
+
+  Created(row.required(tx.execute_one<Added>("""
+    insert into {drafts} (title, author_id) values ({new.title}, {access.account_id(staff.id)})
+    returning id
+    """)))
+}
+
+fn discard_draft(staff: Staff<Text>, edit tx: Tx, id: Int) {
+  draft = error.found(tx.find<Draft>(access.drafts(staff), id))
+  if draft.status is :published {
+    fail error.conflict("A published draft is kept as a record.", code: "published")
+  }
+
+  tx.delete(access.drafts(staff), draft)
+}

@@ -1,0 +1,41 @@
+import server/scenarios
+import ./scenes { add_to_office, new_draft, new_member, sign_in, whip, with_rows, with_server }
+
+with scenarios
+
+test "the office shares its drafts" {
+  with_server(() => {
+    (sam, sue) = (add_to_office("Sam", "staff"), add_to_office("Sue", "staff"))
+    id = sam.post("/drafts", `{"title":"Plan A"}`).int_at("id")
+    expect sue.get("/drafts").json_at("items")
+      == `[{"id":1,"title":"Plan A","author_id":2,"status":"open","revision":0}]`
+    expect sue.get("/drafts?status=published").int_at("items.size") == 0
+
+    expect sue.delete("/drafts/{id}").status() == 204
+    expect sam.get("/drafts/{id}").status() == 404
+  })
+}
+
+test "a member can't tell a draft from one that doesn't exist" {
+  with_server(() => {
+    ann = sign_in("Ann", new_member("Ann"))
+    for id in [new_draft(), 99] {
+      expect ann.get("/drafts/{id}").status() == 403 and ann.delete("/drafts/{id}").status() == 403
+    }
+
+    expect ann.get("/drafts").status() == 403
+    expect ann.post("/drafts", `{"title":"Mine"}`).status() == 403
+  })
+}
+
+test "only so many drafts are open at once" {
+  with_rows(
+    "insert into draft (title, author_id) select 'Old', 1 from generate_series(1, 99)",
+    () => {
+      last = new_draft()
+      expect whip().post("/drafts", `{"title":"More"}`).text_at("code") == "too_many_drafts"
+      expect whip().delete("/drafts/{last}").status() == 204
+      expect whip().post("/drafts", `{"title":"More"}`).status() == 201
+    },
+  )
+}
