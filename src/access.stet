@@ -107,3 +107,12 @@ Drafts is tables.Shared {
 }
 
 pub fn drafts(_: Staff<Text>) -> AllRows<Drafts> { Drafts.rows() }
+
+pub type Moves {}
+
+Moves is tables.Shared {
+  name = "move"
+  fixed = ["draft_id"]
+}
+
+pub fn moves(_: Staff<Text>) -> AllRows<Moves> { Moves.rows() }

@@ -62,3 +62,10 @@ fn change_committee(staff: Staff<Text>, edit tx: Tx, id: Int, changes: Committee
     where id = {id}
     """)
 }
+
+pub fn require_known(edit tx: Tx, ids: [CommitteeId]) {
+  known = Set.of(tx.all<CommitteeId>("select id from {access.committees()}"))
+  if not ids.all(id => known.has(id)) {
+    fail error.bad_request("There's no such committee.", code: "unknown_committee")
+  }
+}

@@ -110,5 +110,22 @@ pub Migrations is db.Schema {
         """,
     ),
     db_rules.on_update("closed_draft_is_final", "draft", "old.status = 'open'"),
+    db.step(
+      "create_move",
+      """
+        create table move (
+          id bigserial primary key,
+          draft_id bigint not null references draft on delete cascade,
+          action text not null check (action in ('appoint', 'remove', 'release')),
+          member_id bigint not null references member,
+          committee_id bigint references committee,
+          kind text check (kind in ('member', 'substitute', 'chair')),
+          check ((action = 'release') = (committee_id is null)),
+          check ((action = 'release') = (kind is null)),
+          unique (draft_id, member_id, committee_id, kind));
+        create unique index one_release_each on move (draft_id, member_id) where action = 'release';
+        create index move_by_draft on move (draft_id, id)
+        """,
+    ),
   ]
 }

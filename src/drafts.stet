@@ -62,3 +62,15 @@ fn discard_draft(staff: Staff<Text>, edit tx: Tx, id: Int) {
 
   tx.delete(access.drafts(staff), draft)
 }
+
+// Fails unless the draft can still be changed and published.
+pub fn find_open(staff: Staff<Text>, edit tx: Tx, id: Int) -> Draft {
+  claim if succeeds { result.status == :open }
+
+  draft = error.found(tx.find<Draft>(access.drafts(staff), id))
+  match draft.status {
+    :open => draft
+    :published => fail error.conflict("The draft has been published.", code: "published")
+    :overtaken => fail error.conflict("A conflicting draft was published first.", code: "overtaken")
+  }
+}

@@ -11,6 +11,7 @@ import server/http
 import ./access { Role }
 import ./accounts
 import ./database
+import ./moves
 import ./drafts
 import ./posts
 import ./committees
@@ -22,6 +23,7 @@ fn add_routes(edit router: http.Router<Text>) {
   committees.add_routes(edit router)
   posts.add_routes(edit router)
   drafts.add_routes(edit router)
+  moves.add_routes(edit router)
   router.health("/healthz", () => true)
 }
 

@@ -3,7 +3,7 @@
 import json
 import sql
 import server/db { Schema }
-import server/scenarios { TestClient, as_user }
+import server/scenarios { Reply, TestClient, as_user }
 import server/test_db
 import ./database
 import ./main
@@ -56,4 +56,29 @@ pub fn posts_of(member_id: Int) -> List<Text> {
 
 pub fn new_draft() -> Int {
   whip().post("/drafts", `{"title":"A secret plan"}`).int_at("id")
+}
+
+fn post_move(action: Str, member_id: Int, committee_id: Int, kind: Str) -> Text {
+  json.object()
+    .put("action", action)
+    .put("member_id", member_id)
+    .put("committee_id", committee_id)
+    .put("kind", kind)
+    .finish()
+}
+
+pub fn appoint(member_id: Int, committee_id: Int, kind: Str = "member") -> Text {
+  post_move("appoint", member_id, committee_id, kind)
+}
+
+pub fn remove(member_id: Int, committee_id: Int, kind: Str = "member") -> Text {
+  post_move("remove", member_id, committee_id, kind)
+}
+
+pub fn release(member_id: Int) -> Text {
+  json.object().put("action", "release").put("member_id", member_id).finish()
+}
+
+pub fn stage(draft: Int, moves: [Text]) -> Reply {
+  whip().post("/drafts/{draft}/moves", "\{\"moves\":[{moves.join(",")}]}")
 }

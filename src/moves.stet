@@ -1,0 +1,112 @@
+// The moves that a draft stages. None is judged as it's added, since it may break a rule until the
+// rest are made.
+import error
+import json { Json }
+import sql { Row }
+import server/db { Page, Tx }
+import server/http { Staff }
+import server/row
+import server/verbs { Verbs }
+import ./access
+import ./accounts { Paging }
+import ./chamber { CommitteeId, Kind, MemberId, Post }
+import ./committees
+import ./drafts { Draft }
+
+pub fn add_routes(edit router: http.Router<Text>) {
+  router.query("GET /drafts/:id/moves", list_moves)
+  router.change("DELETE /drafts/:id/moves/:move_id", withdraw_move)
+  router.with(http.Options { max_body: 2_000_000 }, group => {
+    group.change("POST /drafts/:id/moves", add_moves)
+  })
+}
+
+const max_moves = 10_000
+
+type Move = appoint(Post) | remove(Post) | release(Release)
+data Release { member_id: MemberId }
+Move is Json { tag = :member("action") }
+
+type Action = appoint | remove | release
+Action is Row
+
+// A move as it's stored. A release has no committee or kind.
+data MoveRow is Json, Row {
+  action: Action,
+  member_id: MemberId,
+  committee_id: CommitteeId?,
+  kind: Kind?,
+}
+
+fn Move.to_row(self) -> MoveRow {
+  match self {
+    :appoint(post) => row_for(:appoint, post)
+    :remove(post) => row_for(:remove, post)
+    :release(who) => MoveRow {
+      action: :release,
+      member_id: who.member_id,
+      committee_id: none,
+      kind: none,
+    }
+  }
+}
+
+fn row_for(action: Action, post: Post) -> MoveRow {
+  MoveRow { action, member_id: post.member_id, committee_id: post.committee_id, kind: post.kind }
+}
+
+data ListedMove is Json, Row {
+  id: Int,
+  action: Action,
+  member_id: MemberId,
+  committee_id: CommitteeId?,
+  kind: Kind?,
+}
+
+fn list_moves(staff: Staff<Text>, edit tx: Tx, id: Int, paging: Paging) -> Page<ListedMove> {
+  draft = error.found(tx.find<Draft>(access.drafts(staff), id))
+  tx.page<ListedMove>(access.moves(staff).where("draft_id = {draft.id}"), "id", paging.page())
+}
+
+type Batch = List<Move> where 1 <= it.size <= max_moves
+data NewMoves is Json { moves: Batch }
+data NewRow is Row { draft_id: Int, move: MoveRow }
+data Revised is Json, Row { revision: Int }
+
+fn add_moves(staff: Staff<Text>, edit tx: Tx, id: Int, new: NewMoves) -> Revised {
+  revised = revise(staff, edit tx, id)
+  rows = new.moves.map(move => NewRow { draft_id: id, move: move.to_row() })
+
+  members = Set.of(tx.all<MemberId>("select id from {access.members()}"))
+  if not rows.all(new_row => members.has(new_row.move.member_id)) {
+    fail error.bad_request("A move names someone who isn't a member.", code: "unknown_member")
+  }
+
+  committees.require_known(edit tx, rows.filter_map(new_row => new_row.move.committee_id))
+
+  moves = access.moves(staff)
+  staged = row.required(tx.one<Int>("select count(*) from {moves} where draft_id = {id}"))
+  if staged > max_moves - rows.size {
+    fail error.conflict("The draft would have too many moves.", code: "too_many_moves")
+  }
+
+  if tx.insert_all(moves, rows, on_conflict: "do nothing") < rows.size {
+    fail error.conflict("The draft would have two moves about the same thing.", code: "move_exists")
+  }
+
+  revised
+}
+
+fn withdraw_move(staff: Staff<Text>, edit tx: Tx, id: Int, move_id: Int) -> Revised {
+  revised = revise(staff, edit tx, id)
+  tx.must_change("delete from {access.moves(staff)} where draft_id = {id} and id = {move_id}")
+  revised
+}
+
+fn revise(staff: Staff<Text>, edit tx: Tx, id: Int) -> Revised {
+  draft = drafts.find_open(staff, edit tx, id)
+  row.required(tx.execute_one<Revised>("""
+    update {access.drafts(staff)} set revision = revision + 1 where id = {draft.id}
+    returning revision
+    """))
+}
