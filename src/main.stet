@@ -11,6 +11,7 @@ import server/http
 import ./access { Role }
 import ./accounts
 import ./database
+import ./reviews
 import ./moves
 import ./drafts
 import ./posts
@@ -24,6 +25,7 @@ fn add_routes(edit router: http.Router<Text>) {
   posts.add_routes(edit router)
   drafts.add_routes(edit router)
   moves.add_routes(edit router)
+  reviews.add_routes(edit router)
   router.health("/healthz", () => true)
 }
 

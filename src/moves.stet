@@ -12,6 +12,7 @@ import ./accounts { Paging }
 import ./chamber { CommitteeId, Kind, MemberId, Post }
 import ./committees
 import ./drafts { Draft }
+import ./reshuffle { Moves }
 
 pub fn add_routes(edit router: http.Router<Text>) {
   router.query("GET /drafts/:id/moves", list_moves)
@@ -53,6 +54,14 @@ fn Move.to_row(self) -> MoveRow {
 
 fn row_for(action: Action, post: Post) -> MoveRow {
   MoveRow { action, member_id: post.member_id, committee_id: post.committee_id, kind: post.kind }
+}
+
+fn MoveRow.post(self) -> Post {
+  Post {
+    committee_id: @committee_id else panic("only a release has no committee"),
+    member_id: @member_id,
+    kind: @kind else panic("only a release has no kind"),
+  }
 }
 
 data ListedMove is Json, Row {
@@ -109,4 +118,21 @@ fn revise(staff: Staff<Text>, edit tx: Tx, id: Int) -> Revised {
     update {access.drafts(staff)} set revision = revision + 1 where id = {draft.id}
     returning revision
     """))
+}
+
+pub fn load(staff: Staff<Text>, edit tx: Tx, draft_id: Int) -> Moves {
+  rows = tx.all<MoveRow>("""
+    select action, member_id, committee_id, kind from {access.moves(staff)}
+    where draft_id = {draft_id} order by id
+    """)
+  var moves = Moves {}
+  for move in rows {
+    match move.action {
+      :appoint => moves.appointed.add(move.post())
+      :remove => moves.removed.add(move.post())
+      :release => moves.released.add(move.member_id)
+    }
+  }
+
+  moves
 }

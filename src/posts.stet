@@ -1,10 +1,11 @@
 // The published arrangement, which everyone may read.
-import server/db { Page }
+import sql { Row }
+import server/db { Page, Tx }
 import server/http { SignedIn }
 import server/verbs { Verbs }
 import ./access
 import ./accounts { Paging }
-import ./chamber { Post }
+import ./chamber { Arrangement, Chamber, Committee, MemberId, Post, WorkloadLimit }
 
 pub fn add_routes(edit router: http.Router<Text>) { router.read("GET /posts", list_posts) }
 
@@ -15,4 +16,19 @@ fn list_posts(_: SignedIn<Text>, filter: Filter, paging: Paging) -> Page<Post> {
   if filter.committee_id is some(id) { rows = rows.where("committee_id = {id}") }
   if filter.member_id is some(id) { rows = rows.where("member_id = {id}") }
   db.page<Post>(rows, "committee_id, member_id, kind", paging.page())
+}
+
+pub fn load(edit tx: Tx) -> Arrangement {
+  Set.of(tx.all<Post>("select * from {access.posts()} order by committee_id, member_id, kind"))
+}
+
+data MemberLimit is Row { id: MemberId, workload_limit: WorkloadLimit }
+
+pub fn load_chamber(edit tx: Tx) -> Chamber {
+  committees = tx.all<Committee>("select * from {access.committees()} order by id")
+  members = tx.all<MemberLimit>("select * from {access.members()} order by id")
+  Chamber {
+    committees: Map.of(committees, committee => (committee.id, committee)),
+    workload_limits: Map.of(members, member => (member.id, member.workload_limit)),
+  }
 }

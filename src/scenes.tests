@@ -20,6 +20,32 @@ pub fn with_rows(rows: Sql, scene: fn()) {
   test_db.run(main.main, database.Migrations.steps, settings: settings, inserts: [rows], scene)
 }
 
+// The ids of the members and committees in `with_chamber`.
+pub const ann = 2
+pub const bo = 3
+pub const cy = 4
+pub const di = 5
+pub const finance = 1
+pub const tax = 2
+pub const health = 3
+
+// Ann chairs Finance and sits on its subcommittee, Tax. Bo fills Finance's other place, Cy sits on
+// Health, and Di has no post.
+pub fn with_chamber(scene: fn()) {
+  with_rows(
+    """
+      insert into account (name, role)
+      values ('Ann', 'member'), ('Bo', 'member'), ('Cy', 'member'), ('Di', 'member');
+      insert into member values (2, 3), (3, 3), (4, 3), (5, 3);
+      insert into committee (name, parent_id, places, substitute_places)
+      values ('Finance', null, 2, 1), ('Tax', 1, 2, 1), ('Health', null, 2, 1);
+      insert into post
+      values (1, 2, 'member'), (1, 2, 'chair'), (2, 2, 'member'), (1, 3, 'member'), (3, 4, 'member')
+      """,
+    scene,
+  )
+}
+
 fn with_token(name: Str, token: Str) -> TestClient {
   as_user(name).with_header("authorization", "Bearer {token}")
 }
