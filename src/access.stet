@@ -17,12 +17,14 @@ pub Role is Json
 pub Role is Row
 
 // The whip may do all that staff may, and also publishes drafts and manages accounts.
-pub check Whip {}
+pub check Whip { pub staff: Staff<Text> }
 
 pub Whip is verbs.Caller<Text> {
   checks = ["whip"]
   role = Int(Role.whip)
-  fn admit(take _by: Staff<Text>, _given: (), edit _tx: verbs.NoDatabase) -> Whip { Whip {} }
+  fn admit(take by: Staff<Text>, _given: (), edit _tx: verbs.NoDatabase) -> Whip {
+    Whip { staff: by }
+  }
 }
 
 // The first migration adds this account, which is a whip's.
@@ -98,6 +100,7 @@ pub type Posts {}
 Posts is tables.Shared { name = "post" }
 
 pub fn posts() -> sql.Rows<Posts> { Posts.rows().read_only() }
+pub fn editable_posts(_: Whip) -> AllRows<Posts> { Posts.rows() }
 
 pub type Drafts {}
 

@@ -11,6 +11,7 @@ import server/http
 import ./access { Role }
 import ./accounts
 import ./database
+import ./publishing
 import ./reviews
 import ./moves
 import ./drafts
@@ -26,6 +27,7 @@ fn add_routes(edit router: http.Router<Text>) {
   drafts.add_routes(edit router)
   moves.add_routes(edit router)
   reviews.add_routes(edit router)
+  publishing.add_routes(edit router)
   router.health("/healthz", () => true)
 }
 

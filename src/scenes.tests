@@ -108,3 +108,14 @@ pub fn release(member_id: Int) -> Text {
 pub fn stage(draft: Int, moves: [Text]) -> Reply {
   whip().post("/drafts/{draft}/moves", "\{\"moves\":[{moves.join(",")}]}")
 }
+
+// A new draft, whose revision is 1.
+pub fn draft_of(moves: [Text]) -> Int {
+  draft = new_draft()
+  expect stage(draft, moves).status() == 200
+  draft
+}
+
+pub fn send_publish(draft: Int, revision: Int = 1) -> Reply {
+  whip().post("/drafts/{draft}/publish", json.object().put("revision", revision).finish())
+}

@@ -1,0 +1,95 @@
+import tasks
+import server/scenarios
+import ./scenes {
+  add_to_office, ann, appoint, bo, cy, di, draft_of, finance, health, posts_of, release, remove,
+  send_publish, stage, tax, whip, with_chamber,
+}
+
+with scenarios
+
+fn promote_ann() -> Int {
+  draft_of([release(ann), appoint(bo, finance, "chair"), appoint(di, tax), appoint(di, finance)])
+}
+
+test "a reshuffle is applied all at once, and only once" {
+  with_chamber(() => {
+    draft = promote_ann()
+    expect send_publish(draft).int_at("lost") == 3
+    expect posts_of(ann).is_empty()
+    expect posts_of(bo) == ["chair of {finance}", "member of {finance}"]
+    expect posts_of(cy) == ["member of {health}"]
+    expect posts_of(di) == ["member of {finance}", "member of {tax}"]
+
+    expect whip().get("/drafts/{draft}").text_at("status") == "published"
+    for reply in [
+      send_publish(draft),
+      stage(draft, [release(cy)]),
+      whip().delete("/drafts/{draft}/moves/1"),
+      whip().delete("/drafts/{draft}"),
+    ] {
+      expect reply.status() == 409 and reply.text_at("code") == "published"
+    }
+  })
+}
+
+test "two members swap places between full committees" {
+  with_chamber(() => {
+    _ = whip().patch("/committees/{health}", `{"places":1}`)
+    swap = [appoint(cy, finance), appoint(bo, health), remove(bo, finance), remove(cy, health)]
+    expect send_publish(draft_of(swap)).status() == 200
+    expect posts_of(bo) == ["member of {health}"] and posts_of(cy) == ["member of {finance}"]
+  })
+}
+
+test "a draft with a problem, or with no effect, changes nothing" {
+  with_chamber(() => {
+    for bad in [appoint(cy, finance), appoint(cy, tax), appoint(ann, health), remove(cy, tax)] {
+      expect send_publish(draft_of([appoint(di, health, "substitute"), bad])).text_at("code")
+        == "has_problems"
+    }
+
+    expect send_publish(draft_of([appoint(cy, health)])).text_at("code") == "no_changes"
+    expect posts_of(di).is_empty()
+  })
+}
+
+test "only the whip publishes, and only the revision that they name" {
+  with_chamber(() => {
+    (draft, sam) = (promote_ann(), add_to_office("Sam", "staff"))
+    expect sam.post("/drafts/{draft}/publish", `{"revision":1}`).status() == 403
+
+    _ = stage(draft, [release(cy)])
+    expect send_publish(draft, revision: 1).text_at("code") == "revised"
+    expect send_publish(draft, revision: 2).status() == 200
+  })
+}
+
+test "a limit that's lowered during a publication is never exceeded" {
+  with_chamber(() => {
+    draft = draft_of([appoint(di, health)])
+    (published, lowered) = simulate(
+      only: [],
+      () => tasks.all(
+        () => send_publish(draft).status(),
+        () => whip().patch("/committees/{health}", `{"places":1}`).status(),
+      ),
+    )
+    expect (published, lowered) is (200, 409) | (409, 204)
+    expect posts_of(di).is_empty() == (lowered == 204)
+  })
+}
+
+test "a move that's added during a publication is never lost or published unseen" {
+  with_chamber(() => {
+    draft = draft_of([appoint(di, health)])
+    (published, staged) = simulate(
+      only: [],
+      () => tasks.all(
+        () => send_publish(draft).status(),
+        () => stage(draft, [release(bo)]).status(),
+      ),
+    )
+    expect (published, staged) is (200, 409) | (409, 200)
+    expect posts_of(bo) == ["member of {finance}"]
+  })
+}
