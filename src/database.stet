@@ -127,5 +127,13 @@ pub Migrations is db.Schema {
         create index move_by_draft on move (draft_id, id)
         """,
     ),
+    db.step(
+      "add_draft_overtaken_by",
+      """
+        alter table draft
+          add column overtaken_by bigint references draft,
+          add check ((status = 'overtaken') = (overtaken_by is not null))
+        """,
+    ),
   ]
 }

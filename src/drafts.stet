@@ -25,7 +25,14 @@ pub Status is Json
 pub Status is Row
 
 // `revision` goes up each time that the moves change.
-pub data Draft is Json, Row { id: Int, title: Text, author_id: Int, status: Status, revision: Int }
+pub data Draft is Json, Row {
+  id: Int,
+  title: Text,
+  author_id: Int,
+  status: Status,
+  revision: Int,
+  overtaken_by: Int?,
+}
 
 data Filter is http.Query { status: Status? = none }
 

@@ -19,6 +19,10 @@ pub type Plan {
       == (@changes.gained.has(post) or @before.has(post) and not @changes.loses(post))
   }
 
+  claim every post: Post {
+    (@changes.gained.has(post) or @changes.loses(post)) == (@before.has(post) != @after.has(post))
+  }
+
 pub fn plan(take chamber: Chamber, take before: Arrangement, moves: Moves) -> Plan {
   claim identical(result.chamber, old chamber) and identical(result.before, old before)
 

@@ -5,6 +5,7 @@ import server/db { Tx }
 import server/http
 import server/verbs { Verbs }
 import ./access { Whip }
+import ./conflicts
 import ./drafts
 import ./moves
 import ./plans { Plan }
@@ -18,7 +19,7 @@ pub fn add_routes(edit router: http.Router<Text>) {
 // The whip names the revision that they reviewed, so a move that's added later isn't published
 // unseen.
 data Approval is Json { revision: Int }
-data Published is Json { gained: Int, lost: Int }
+data Published is Json { gained: Int, lost: Int, overtaken: List<Int> }
 
 fn publish(whip: Whip, edit tx: Tx, id: Int, approval: Approval) -> Published {
   // Posts change only for a draft that's still open, and is as the whip saw it.
@@ -45,7 +46,8 @@ fn publish(whip: Whip, edit tx: Tx, id: Int, approval: Approval) -> Published {
 
   save(whip, edit tx, plan)
   tx.must_change("update {access.drafts(whip.staff)} set status = 'published' where id = {id}")
-  Published { gained: plan.changes.gained.size, lost: plan.changes.lost.size }
+  overtaken = mark_overtaken(whip, edit tx, id, plan)
+  Published { gained: plan.changes.gained.size, lost: plan.changes.lost.size, overtaken }
 }
 
 fn save(whip: Whip, edit tx: Tx, plan: Plan) {
@@ -61,4 +63,16 @@ fn save(whip: Whip, edit tx: Tx, plan: Plan) {
         {lost.map(post => post.kind)}::text[]))
     """)
   _ = tx.insert_all(access.editable_posts(whip), plan.changes.gained)
+}
+
+// Returns the ids of the drafts that it marked.
+fn mark_overtaken(whip: Whip, edit tx: Tx, published_id: Int, plan: Plan) -> List<Int> {
+  all_drafts = access.drafts(whip.staff)
+  open = tx.all<Int>("select id from {all_drafts} where status = 'open' order by id")
+  overtaken = open.filter(id => conflicts.overtakes(plan, moves.load(whip.staff, edit tx, id)))
+  tx.execute("""
+    update {all_drafts} set status = 'overtaken', overtaken_by = {published_id}
+    where id = any({overtaken})
+    """)
+  overtaken
 }

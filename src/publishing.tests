@@ -93,3 +93,38 @@ test "a move that's added during a publication is never lost or published unseen
     expect posts_of(bo) == ["member of {finance}"]
   })
 }
+
+test "publishing marks the drafts that conflict, and leaves the others open" {
+  with_chamber(() => {
+    (rival, unrelated) = (draft_of([remove(bo, finance)]), draft_of([appoint(cy, health, "chair")]))
+    winner = promote_ann()
+    expect send_publish(winner).json_at("overtaken") == "[{rival}]"
+
+    marked = whip().get("/drafts/{rival}")
+    expect marked.text_at("status") == "overtaken" and marked.int_at("overtaken_by") == winner
+    expect send_publish(rival).text_at("code") == "overtaken"
+    expect stage(rival, [release(cy)]).text_at("code") == "overtaken"
+    expect send_publish(unrelated).json_at("overtaken") == "[]"
+    expect whip().delete("/drafts/{rival}").status() == 204
+  })
+}
+
+test "a draft stays overtaken even if the change is undone" {
+  with_chamber(() => {
+    stale = draft_of([appoint(bo, health)])
+    expect send_publish(draft_of([appoint(di, health)])).status() == 200
+    expect send_publish(draft_of([remove(di, health)])).status() == 200
+    expect send_publish(stale).text_at("code") == "overtaken"
+  })
+}
+
+// Both would fit, so only the conflict can refuse one.
+test "when two conflicting drafts are published at once, only one is" {
+  with_chamber(() => {
+    rivals = [draft_of([appoint(di, health)]), draft_of([appoint(di, finance, "substitute")])]
+    replies = simulate(only: [], () => tasks.map_index(2, at => send_publish(rivals[at])))
+    expect replies.count(reply => reply.status() == 200) == 1
+    expect replies.any(reply => reply.status() == 409 and reply.text_at("code") == "overtaken")
+    expect posts_of(di).size == 1
+  })
+}
