@@ -46,7 +46,8 @@ fn show_draft(staff: Staff<Text>, id: Int) -> Draft {
   error.found(db.find<Draft>(access.drafts(staff), id))
 }
 
-data NewDraft is Json { title: Name }
+// `copy_of` starts it with another draft's moves, which is how an overtaken one is tried again.
+data NewDraft is Json { title: Name, copy_of: Int? }
 
 fn add_draft(staff: Staff<Text>, edit tx: Tx, new: NewDraft) -> Created<Added> {
   drafts = access.drafts(staff)
@@ -55,10 +56,23 @@ fn add_draft(staff: Staff<Text>, edit tx: Tx, new: NewDraft) -> Created<Added> {
     fail error.conflict("Too many drafts are open. Discard one first.", code: "too_many_drafts")
   }
 
-  Created(row.required(tx.execute_one<Added>("""
+  if new.copy_of is some(id) and tx.find<Draft>(drafts, id) is none {
+    fail error.bad_request("There's no such draft to copy.", code: "unknown_draft")
+  }
+
+  added = row.required(tx.execute_one<Added>("""
     insert into {drafts} (title, author_id) values ({new.title}, {access.account_id(staff.id)})
     returning id
-    """)))
+    """))
+  if new.copy_of is some(id) {
+    tx.execute("""
+      insert into {access.moves(staff)} (draft_id, action, member_id, committee_id, kind)
+      select {added.id}, action, member_id, committee_id, kind from {access.moves(staff)}
+      where draft_id = {id} order by id
+      """)
+  }
+
+  Created(added)
 }
 
 fn discard_draft(staff: Staff<Text>, edit tx: Tx, id: Int) {

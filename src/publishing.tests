@@ -128,3 +128,16 @@ test "when two conflicting drafts are published at once, only one is" {
     expect posts_of(di).size == 1
   })
 }
+
+test "a copy of an overtaken draft is judged afresh" {
+  with_chamber(() => {
+    stale = draft_of([appoint(bo, health), release(cy)])
+    expect send_publish(draft_of([appoint(di, health)])).status() == 200
+
+    again = whip().post("/drafts", "\{\"title\":\"Again\",\"copy_of\":{stale}}").int_at("id")
+    expect send_publish(again, revision: 0).status() == 200
+    expect posts_of(bo).has("member of {health}") and posts_of(cy).is_empty()
+    expect whip().post("/drafts", `{"title":"Again","copy_of":4}`).text_at("code")
+      == "unknown_draft"
+  })
+}
