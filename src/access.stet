@@ -5,7 +5,7 @@ import json { Json }
 import keys
 import sql { Row }
 import server/auth
-import server/http { Staff }
+import server/http { MaybeStaff, Staff }
 import server/tables
 import server/verbs
 
@@ -119,3 +119,14 @@ Moves is tables.Shared {
 }
 
 pub fn moves(_: Staff<Text>) -> AllRows<Moves> { Moves.rows() }
+
+pub type Notices {}
+Notices is tables.Shared { name = "notice" }
+
+pub fn notices_to_send(_: Whip) -> AllRows<Notices> { Notices.rows() }
+
+// The office sees everyone's notices, and a member only their own.
+pub fn visible_notices(user: MaybeStaff<Text>) -> sql.Rows<Notices> {
+  if user.staff is not none { return Notices.rows().read_only() }
+  Notices.rows().where("member_id = {account_id(user.caller.id)}").read_only()
+}

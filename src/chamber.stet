@@ -44,6 +44,10 @@ pub data Chamber {
   workload_limits: Map<MemberId, WorkloadLimit>,
 }
 
+pub fn Chamber.committee(self, id: CommitteeId) -> read Committee {
+  @committees.get(id) else panic("a foreign key keeps each stored id in the chamber")
+}
+
 pub fn Committee.places_for(self, kind: Kind) -> Int {
   match kind {
     :member => @places
@@ -58,6 +62,6 @@ pub fn Post.with_kind(self, kind: Kind) -> Post { Post { ..self, kind } }
 // The place that a member has to hold in order to hold this post, if there is one.
 pub fn Chamber.place_needed_for(self, post: Post) -> Post? {
   if post.kind is :chair { return post.with_kind(:member) }
-  committee = @committees.get(post.committee_id) else panic("a post's committee is in the chamber")
-  Post { committee_id: try committee.parent_id, member_id: post.member_id, kind: :member }
+  parent_id = try @committee(post.committee_id).parent_id
+  Post { committee_id: parent_id, member_id: post.member_id, kind: :member }
 }

@@ -135,5 +135,18 @@ pub Migrations is db.Schema {
           add check ((status = 'overtaken') = (overtaken_by is not null))
         """,
     ),
+    db.step(
+      "create_notice",
+      """
+        create table notice (
+          id bigserial primary key,
+          draft_id bigint not null references draft,
+          member_id bigint not null references member,
+          sent_at timestamptz not null default now(),
+          changes jsonb not null,
+          unique (draft_id, member_id));
+        create index notice_by_member on notice (member_id, id)
+        """,
+    ),
   ]
 }

@@ -11,6 +11,7 @@ import server/http
 import ./access { Role }
 import ./accounts
 import ./database
+import ./notices
 import ./publishing
 import ./reviews
 import ./moves
@@ -28,6 +29,7 @@ fn add_routes(edit router: http.Router<Text>) {
   moves.add_routes(edit router)
   reviews.add_routes(edit router)
   publishing.add_routes(edit router)
+  notices.add_routes(edit router)
   router.health("/healthz", () => true)
 }
 

@@ -8,6 +8,7 @@ import ./access { Whip }
 import ./conflicts
 import ./drafts
 import ./moves
+import ./notices
 import ./plans { Plan }
 import ./posts
 import ./rules
@@ -46,6 +47,7 @@ fn publish(whip: Whip, edit tx: Tx, id: Int, approval: Approval) -> Published {
 
   save(whip, edit tx, plan)
   tx.must_change("update {access.drafts(whip.staff)} set status = 'published' where id = {id}")
+  notices.send_all(whip, edit tx, id, plan)
   overtaken = mark_overtaken(whip, edit tx, id, plan)
   Published { gained: plan.changes.gained.size, lost: plan.changes.lost.size, overtaken }
 }

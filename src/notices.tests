@@ -1,0 +1,79 @@
+import server/scenarios
+import ./scenes {
+  ann, appoint, bo, cy, di, draft_of, finance, health, posts_of, remove, send_publish, sign_in,
+  whip, with_chamber,
+}
+
+with scenarios
+
+fn latest_text(member_id: Int) -> Text {
+  whip().get("/notices?member_id={member_id}").text_at("items.0.text")
+}
+
+test "each member is told of their own changes" {
+  with_chamber(() => {
+    draft = draft_of([
+      remove(ann, finance),
+      appoint(bo, finance, "chair"),
+      appoint(di, health, "substitute"),
+    ])
+    expect send_publish(draft).status() == 200
+
+    expect latest_text(ann)
+      == "You are no longer the chair of Finance. "
+        + "You are no longer a member of Finance. "
+        + "You are no longer a member of Tax, a subcommittee of Finance."
+    expect latest_text(bo) == "You are now the chair of Finance."
+    expect latest_text(cy) == "Your posts are unchanged."
+    expect latest_text(di) == "You are now a substitute on Health."
+
+    expect send_publish(draft_of([appoint(di, health)])).status() == 200
+    expect whip().get("/notices?member_id={di}").text_at("items.0.lost.0.reason") == "made_member"
+    expect whip().get("/notices?draft_id={draft}").int_at("items.size") == 4
+  })
+}
+
+test "a member sees only their own notices, and nothing of the draft" {
+  with_chamber(() => {
+    (draft, client) = (draft_of([appoint(di, health)]), sign_in("Di", di))
+    expect client.get("/notices").int_at("items.size") == 0
+    expect send_publish(draft).status() == 200
+
+    own = client.get("/notices")
+    expect own.int_at("items.size") == 1 and own.int_at("items.0.member_id") == di
+    expect own.json_at("items.0.gained") == `[{"committee_id":3,"member_id":5,"kind":"member"}]`
+    expect not own.contains("secret") and not own.contains("draft")
+    expect client.get("/notices?member_id={ann}").int_at("items.size") == 0
+    expect client.get("/notices?draft_id={draft}").status() == 403
+  })
+}
+
+test "whatever fails, a draft is published whole and once, or not at all" {
+  set_time_limit(5m)
+  with_chamber(() => {
+    (draft, rival) =
+      (draft_of([appoint(di, health), remove(cy, health)]), draft_of([appoint(bo, health)]))
+    _ = simulate(() => send_publish(draft))
+
+    is_done = whip().get("/drafts/{draft}").text_at("status") == "published"
+    expect posts_of(cy).is_empty() == is_done and posts_of(di).is_empty() != is_done
+    expect whip().get("/notices").int_at("items.size") == if is_done { 4 } else { 0 }
+    expect whip().get("/drafts/{rival}").text_at("status")
+      == if is_done { "overtaken" } else { "open" }
+
+    expect send_publish(draft).status() == if is_done { 409 } else { 200 }
+    expect whip().get("/notices").int_at("items.size") == 4
+  })
+}
+
+test "a retry under the same key gets the first reply, and sends nothing more" {
+  with_chamber(() => {
+    path = "/drafts/{draft_of([appoint(di, health)])}/publish"
+    client = whip().with_header("idempotency-key", "k")
+    for _ in 0..2 {
+      expect client.post(path, `{"revision":1}`).int_at("gained") == 1
+    }
+
+    expect whip().get("/notices").int_at("items.size") == 4
+  })
+}
