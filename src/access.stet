@@ -1,6 +1,7 @@
 // Who is calling, and which rows they may reach. A statement can only name a table by one of these
 // functions, and each takes the caller who may use it.
 
+import error
 import json { Json }
 import keys
 import sql { Row }
@@ -129,4 +130,13 @@ pub fn notices_to_send(_: Whip) -> AllRows<Notices> { Notices.rows() }
 pub fn visible_notices(user: MaybeStaff<Text>) -> sql.Rows<Notices> {
   if user.staff is not none { return Notices.rows().read_only() }
   Notices.rows().where("member_id = {account_id(user.caller.id)}").read_only()
+}
+
+pub type Preferences {}
+Preferences is tables.Shared { name = "preference" }
+
+// The office may enter a member's preferences for them.
+pub fn preferences_of(user: MaybeStaff<Text>, member_id: Int) -> AllRows<Preferences> {
+  if user.staff is none and account_id(user.caller.id) != member_id { fail error.forbidden() }
+  Preferences.rows().restrict_to("member_id = {member_id}")
 }

@@ -36,6 +36,9 @@ pub Kind is Row
 
 pub data Post is Json, Row { committee_id: CommitteeId, member_id: MemberId, kind: Kind }
 
+// A member's first choice has rank 1.
+pub data Preference is Row { member_id: MemberId, committee_id: CommitteeId, rank: Int }
+
 // Who holds which posts, in the whole chamber.
 pub type Arrangement = Set<Post>
 

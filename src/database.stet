@@ -148,5 +148,16 @@ pub Migrations is db.Schema {
         create index notice_by_member on notice (member_id, id)
         """,
     ),
+    db.step(
+      "create_preference",
+      """
+        create table preference (
+          member_id bigint not null references member,
+          committee_id bigint not null references committee,
+          rank integer not null,
+          primary key (member_id, rank),
+          unique (member_id, committee_id))
+        """,
+    ),
   ]
 }

@@ -11,6 +11,7 @@ import server/http
 import ./access { Role }
 import ./accounts
 import ./database
+import ./preferences
 import ./notices
 import ./publishing
 import ./reviews
@@ -30,6 +31,7 @@ fn add_routes(edit router: http.Router<Text>) {
   reviews.add_routes(edit router)
   publishing.add_routes(edit router)
   notices.add_routes(edit router)
+  preferences.add_routes(edit router)
   router.health("/healthz", () => true)
 }
 

@@ -119,3 +119,8 @@ pub fn draft_of(moves: [Text]) -> Int {
 pub fn send_publish(draft: Int, revision: Int = 1) -> Reply {
   whip().post("/drafts/{draft}/publish", json.object().put("revision", revision).finish())
 }
+
+pub fn prefer(member_id: Int, committee_ids: [Int]) -> Reply {
+  body = json.object().put("committee_ids", committee_ids).finish()
+  whip().put("/members/{member_id}/preferences", body)
+}

@@ -1,0 +1,44 @@
+// The committees that each member would like to sit on. Only they and the office see those.
+import error
+import json { Json }
+import server/db { Tx }
+import server/http { MaybeStaff }
+import server/verbs { Verbs }
+import ./access
+import ./chamber { CommitteeId, MemberId, Preference }
+import ./committees
+
+pub fn add_routes(edit router: http.Router<Text>) {
+  router.query("GET /members/:id/preferences", show_preferences)
+  router.change("PUT /members/:id/preferences", set_preferences)
+}
+
+// The first is the member's first choice.
+type Choices = List<CommitteeId> where it.size <= 50
+data Preferences is Json { committee_ids: Choices }
+
+fn show_preferences(user: MaybeStaff<Text>, edit tx: Tx, id: Int) -> Preferences {
+  rows = access.preferences_of(user, id)
+  _ = find_member(edit tx, id)
+  Preferences {
+    committee_ids: tx.all<CommitteeId>("select committee_id from {rows} order by rank"),
+  }
+}
+
+fn set_preferences(user: MaybeStaff<Text>, edit tx: Tx, id: Int, new: Preferences) {
+  rows = access.preferences_of(user, id)
+  member_id = find_member(edit tx, id)
+  committees.require_known(edit tx, new.committee_ids)
+  if Set.of(new.committee_ids).size < new.committee_ids.size {
+    fail error.bad_request("A committee is listed twice.", code: "repeated_committee")
+  }
+
+  tx.execute("delete from {rows} where member_id = {member_id}")
+  _ = tx.insert_all(rows, List.filled_by(new.committee_ids.size, at => {
+    Preference { member_id, committee_id: new.committee_ids[at], rank: at + 1 }
+  }))
+}
+
+fn find_member(edit tx: Tx, id: Int) -> MemberId {
+  error.found(tx.one<MemberId>("select id from {access.members()} where id = {id}"))
+}

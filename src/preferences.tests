@@ -1,0 +1,32 @@
+import server/scenarios
+import ./scenes { ann, bo, finance, health, prefer, sign_in, tax, whip, with_chamber }
+
+with scenarios
+
+test "a member's preferences are replaced whole, and keep their order" {
+  with_chamber(() => {
+    (client, path) = (sign_in("Ann", ann), "/members/{ann}/preferences")
+    expect prefer(bo, [tax]).status() == 204
+    expect client.get(path).json_at("committee_ids") == "[]"
+    expect client.put(path, `{"committee_ids":[3,1,2]}`).status() == 204
+    expect whip().get(path).json_at("committee_ids") == "[3,1,2]"
+
+    expect prefer(ann, [finance, health]).status() == 204
+    expect prefer(ann, [tax, tax]).text_at("code") == "repeated_committee"
+    expect prefer(ann, [9]).text_at("code") == "unknown_committee"
+    expect client.get(path).json_at("committee_ids") == "[1,3]"
+
+    expect prefer(ann, []).status() == 204
+    expect client.get(path).json_at("committee_ids") == "[]"
+    expect whip().get("/members/{bo}/preferences").json_at("committee_ids") == "[2]"
+  })
+}
+
+test "a member can't read or set another's preferences, and only members have any" {
+  with_chamber(() => {
+    client = sign_in("Ann", ann)
+    expect client.get("/members/{bo}/preferences").status() == 403
+    expect client.put("/members/{bo}/preferences", `{"committee_ids":[]}`).status() == 403
+    expect prefer(1, [finance]).status() == 404
+  })
+}
