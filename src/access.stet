@@ -140,3 +140,5 @@ pub fn preferences_of(user: MaybeStaff<Text>, member_id: Int) -> AllRows<Prefere
   if user.staff is none and account_id(user.caller.id) != member_id { fail error.forbidden() }
   Preferences.rows().restrict_to("member_id = {member_id}")
 }
+
+pub fn all_preferences(_: Staff<Text>) -> sql.Rows<Preferences> { Preferences.rows().read_only() }

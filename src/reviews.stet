@@ -1,17 +1,23 @@
-// Shows staff what a draft would do if it were published now, and what stands in its way.
+// Shows staff what a draft would do if it were published now, what stands in its way, and who could
+// fill the posts that it leaves vacant.
 import json { Json }
 import server/db { Tx }
 import server/http { Staff }
 import server/verbs { Verbs }
+import ./access
+import ./chamber { Post, Preference }
 import ./drafts
 import ./moves
 import ./plans
 import ./posts
-import ./chamber { Post }
 import ./reshuffle { Loss }
 import ./rules { Problem }
+import ./vacancies { Vacancy }
 
-pub fn add_routes(edit router: http.Router<Text>) { router.query("GET /drafts/:id/review", review) }
+pub fn add_routes(edit router: http.Router<Text>) {
+  router.query("GET /drafts/:id/review", review)
+  router.query("GET /drafts/:id/suggestions", suggest)
+}
 
 data Review is Json {
   revision: Int,
@@ -32,4 +38,14 @@ fn review(staff: Staff<Text>, edit tx: Tx, id: Int) -> Review {
     gained: plan.changes.gained,
     lost: plan.changes.lost,
   }
+}
+
+data Suggestions is Json { revision: Int, vacancies: List<Vacancy> }
+
+fn suggest(staff: Staff<Text>, edit tx: Tx, id: Int) -> Suggestions {
+  draft = drafts.find_open(staff, edit tx, id)
+  staged = moves.load(staff, edit tx, id)
+  plan = plans.plan(posts.load_chamber(edit tx), posts.load(edit tx), staged)
+  preferences = tx.all<Preference>("select * from {access.all_preferences(staff)}")
+  Suggestions { revision: draft.revision, vacancies: vacancies.suggest(plan, staged, preferences) }
 }

@@ -1,6 +1,7 @@
 import server/scenarios
 import ./scenes {
-  ann, appoint, bo, cy, finance, health, new_draft, remove, stage, whip, with_chamber,
+  ann, appoint, di, draft_of, prefer, release, bo, cy, finance, health, new_draft, remove, stage,
+  whip, with_chamber,
 }
 
 with scenarios
@@ -35,5 +36,19 @@ test "a review uses the limits as they are now" {
     _ = whip().patch("/members/{bo}", `{"workload_limit":1}`)
     expect whip().get("/drafts/{draft}/review").json_at("problems")
       == `[{"type":"over_workload","member_id":3,"workload":2,"workload_limit":1}]`
+  })
+}
+
+test "a promotion leaves vacancies, and the members who want them are suggested" {
+  with_chamber(() => {
+    for member in [ann, bo, di] { _ = prefer(member, [finance]) }
+    _ = prefer(cy, [health, finance])
+
+    reply = whip().get("/drafts/{draft_of([release(ann)])}/suggestions")
+    expect reply.json_at("vacancies.0")
+      == `{"committee_id":1,"kind":"member","open_places":1,"candidates":[`
+        + `{"member_id":5,"rank":1,"workload":0},{"member_id":4,"rank":2,"workload":1}]}`
+    expect reply.text_at("vacancies.2.kind") == "chair"
+    expect reply.json_at("vacancies.2.candidates") == `[{"member_id":3,"rank":1,"workload":1}]`
   })
 }
