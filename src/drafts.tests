@@ -20,7 +20,18 @@ test "a member can't tell a draft from one that doesn't exist" {
   with_server(() => {
     ann = sign_in("Ann", new_member("Ann"))
     for id in [new_draft(), 99] {
-      expect ann.get("/drafts/{id}").status() == 403 and ann.delete("/drafts/{id}").status() == 403
+      for reply in [
+        ann.get("/drafts/{id}"),
+        ann.get("/drafts/{id}/moves"),
+        ann.get("/drafts/{id}/review"),
+        ann.get("/drafts/{id}/suggestions"),
+        ann.post("/drafts/{id}/moves", `{"moves":[{"action":"release","member_id":2}]}`),
+        ann.post("/drafts/{id}/publish", `{"revision":0}`),
+        ann.delete("/drafts/{id}/moves/1"),
+        ann.delete("/drafts/{id}"),
+      ] {
+        expect reply.status() == 403
+      }
     }
 
     expect ann.get("/drafts").status() == 403
