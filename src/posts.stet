@@ -18,6 +18,9 @@ fn list_posts(_: SignedIn<Text>, filter: Filter, paging: Paging) -> Page<Post> {
   db.page<Post>(rows, "committee_id, member_id, kind", paging.page())
 }
 
+// For the routes that work on the whole arrangement, which is slow in the largest chamber.
+pub const whole_chamber = http.Options { cpu: 2s }
+
 pub fn load(edit tx: Tx) -> Arrangement {
   Set.of(tx.all<Post>("select * from {access.posts()} order by committee_id, member_id, kind"))
 }

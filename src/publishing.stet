@@ -14,7 +14,7 @@ import ./posts
 import ./rules
 
 pub fn add_routes(edit router: http.Router<Text>) {
-  router.change("POST /drafts/:id/publish", publish)
+  router.with(posts.whole_chamber, group => group.change("POST /drafts/:id/publish", publish))
 }
 
 // The whip names the revision that they reviewed, so a move that's added later isn't published

@@ -15,8 +15,10 @@ import ./rules { Problem }
 import ./vacancies { Vacancy }
 
 pub fn add_routes(edit router: http.Router<Text>) {
-  router.query("GET /drafts/:id/review", review)
-  router.query("GET /drafts/:id/suggestions", suggest)
+  router.with(posts.whole_chamber, group => {
+    group.query("GET /drafts/:id/review", review)
+    group.query("GET /drafts/:id/suggestions", suggest)
+  })
 }
 
 data Review is Json {

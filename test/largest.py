@@ -1,0 +1,69 @@
+#!/usr/bin/env python3
+# Fills the chamber to its limits, and sends each route its largest request.
+import os
+import sys
+import time
+
+sys.path.insert(0, os.path.join(os.path.dirname(os.path.abspath(__file__)), "lib"))
+from service import appoint, release, running
+
+MEMBERS, COMMITTEES, WORKLOAD, MOVES, OPEN_DRAFTS, CHOICES = 2000, 500, 30, 10_000, 100, 50
+
+
+def timed(method, path, body=None):
+    start = time.monotonic()
+    reply = server.ok(method, path, body)
+    print(f"{method} {path}: {time.monotonic() - start:.1f} s", flush=True)
+    return reply
+
+
+def refusal(method, path, body):
+    status, reply = server.call(method, path, body)
+    assert status == 409, (status, reply)
+    return reply["code"]
+
+
+with running() as server:
+    name = "𝔑" * 200
+    members = [server.add("/members", name=name, workload_limit=WORKLOAD) for _ in range(MEMBERS)]
+    assert refusal("POST", "/members", {"name": name, "workload_limit": 1}) == "too_many_members"
+
+    # The second half are subcommittees of the first.
+    sizes = {"name": name, "places": MEMBERS, "substitute_places": MEMBERS}
+    parents = [server.add("/committees", **sizes) for _ in range(COMMITTEES // 2)]
+    subcommittees = [server.add("/committees", parent_id=parent, **sizes) for parent in parents]
+    assert refusal("POST", "/committees", sizes) == "too_many_committees"
+
+    # Everyone sits on the same committees, which is the most work for the database's rules.
+    seats = [(member, committee) for pair in zip(parents[:WORKLOAD // 2], subcommittees)
+             for committee in pair for member in members]
+    for start in range(0, len(seats), MOVES):
+        draft = server.draft_of([appoint(*seat) for seat in seats[start:start + MOVES]])
+        assert timed("POST", f"/drafts/{draft}/publish", {"revision": 1})["gained"] == MOVES
+
+    for member in members:
+        server.ok("PUT", f"/members/{member}/preferences", {"committee_ids": parents[-CHOICES:]})
+
+    # This one takes every post away, and hands out as many as the rest of its moves can.
+    new_seats = [appoint(member, parent) for parent in parents[-4:] for member in members]
+    sweeping = server.add("/drafts", title=name)
+    timed("POST", f"/drafts/{sweeping}/moves", {"moves": [release(member) for member in members] + new_seats})
+    assert refusal("POST", f"/drafts/{sweeping}/moves", {"moves": [appoint(members[0], parents[0])]}) == "too_many_moves"
+    assert len(timed("GET", f"/drafts/{sweeping}/review")["lost"]) == MEMBERS * WORKLOAD
+
+    # This one frees a post in every workload, so everyone is a candidate for all of their choices.
+    freeing = server.draft_of([{**appoint(member, parents[0]), "action": "remove"} for member in members])
+    vacancies = timed("GET", f"/drafts/{freeing}/suggestions")["vacancies"]
+    assert sum(len(vacancy["candidates"]) for vacancy in vacancies) == MEMBERS * CHOICES * 2
+
+    start = time.monotonic()
+    for _ in range(OPEN_DRAFTS - 2):
+        server.add("/drafts", title=name, copy_of=sweeping)
+    print(f"copies: {time.monotonic() - start:.1f} s")
+
+    published = timed("POST", f"/drafts/{sweeping}/publish", {"revision": 1})
+    assert published["lost"] == MEMBERS * WORKLOAD and len(published["overtaken"]) == OPEN_DRAFTS - 1
+
+    notices = timed("GET", "/notices")["items"]
+    assert len(notices) == 100 and all(len(notice["lost"]) == WORKLOAD for notice in notices)
+    timed("DELETE", f"/drafts/{published['overtaken'][-1]}")
