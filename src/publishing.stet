@@ -41,7 +41,7 @@ fn publish(whip: Whip, edit tx: Tx, id: Int, approval: Approval) -> Published {
     fail error.conflict("The draft has problems, which its review lists.", code: "has_problems")
   }
 
-  if plan.changes.gained.is_empty() and plan.changes.lost.is_empty() {
+  if plan.changes.is_empty() {
     fail error.conflict("The draft would change nothing.", code: "no_changes")
   }
 

@@ -68,6 +68,8 @@ fn Moves.asks_to_end(self, post: Post) -> Bool {
   not @appointed.has(post) and (@removed.has(post) or @released.has(post.member_id))
 }
 
+pub fn Changes.is_empty(self) -> Bool { @gained.is_empty() and @lost.is_empty() }
+
 pub fn Changes.applied_to(self, before: Arrangement) -> Arrangement {
   claim every post: Post {
     result.has(post) == (@gained.has(post) or before.has(post) and not @loses(post))

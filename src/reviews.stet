@@ -35,7 +35,7 @@ fn review(staff: Staff<Text>, edit tx: Tx, id: Int) -> Review {
     plans.plan(posts.load_chamber(edit tx), posts.load(edit tx), moves.load(staff, edit tx, id))
   Review {
     revision: draft.revision,
-    can_publish: plan.problems.is_empty(),
+    can_publish: plan.problems.is_empty() and not plan.changes.is_empty(),
     problems: plan.problems,
     gained: plan.changes.gained,
     lost: plan.changes.lost,

@@ -9,6 +9,8 @@ with scenarios
 test "a review lists the problems until the moves add up, and changes nothing" {
   with_chamber(() => {
     draft = new_draft()
+    expect whip().get("/drafts/{draft}/review").json_at("can_publish") == "false"
+
     _ = stage(draft, [appoint(cy, finance)])
     unfinished = whip().get("/drafts/{draft}/review")
     expect unfinished.json_at("can_publish") == "false"
