@@ -1,5 +1,5 @@
 // Who is calling, and which rows they may reach. A statement can only name a table by one of these
-// functions, and each takes the caller who may use it.
+// functions, which take the caller unless everyone may read those rows.
 
 import error
 import json { Json }

@@ -10,16 +10,16 @@ import server/db { Db, Tx }
 import server/http
 import ./access { Role }
 import ./accounts
+import ./committees
 import ./database
-import ./preferences
+import ./drafts
+import ./members
+import ./moves
 import ./notices
+import ./posts
+import ./preferences
 import ./publishing
 import ./reviews
-import ./moves
-import ./drafts
-import ./posts
-import ./committees
-import ./members
 
 fn add_routes(edit router: http.Router<Text>) {
   accounts.add_routes(edit router)
