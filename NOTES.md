@@ -21,3 +21,21 @@
    moves.
 6. A draft that a conflicting one has overtaken is never published.
 7. Members learn nothing of a draft until it's published, and then only its result.
+
+## Other rules
+- A draft has at most one move about each post. To change your mind, withdraw the first.
+- Appointing someone to a post that they hold keeps it, even if the same draft releases them.
+- An appointment is never removed automatically. One that lacks the place it needs is a problem.
+- Removing a post that isn't held is a problem, since it's likely a slip.
+- A draft that would change nothing can't be published.
+- Overtaken is final, even if the conflicting change is later undone.
+- Changing a limit overtakes nothing. Each draft is judged by the limits when it's published.
+- A limit can't be lowered past what's published. Publish the removals first.
+- A release lasts for one draft. To keep a minister off committees afterward, or a member who has
+  left, set their workload limit to 0. Members and committees are never deleted.
+- A subcommittee has no subcommittees, and its parent never changes.
+- Anyone in the office may change or discard any draft that isn't published, whoever wrote it.
+- Nobody is suggested for a committee that they didn't list, for a place or a chair that the draft
+  removes them from, or at all if the draft releases them.
+- A notice's `text` uses the committees' names as they are when it's read.
+- The token in `ADMIN_TOKEN` can't be revoked through the API. Change the setting.
