@@ -1,6 +1,6 @@
 // A plan is a draft's moves, worked out against the published arrangement and judged as a whole.
 import ./chamber { Arrangement, Chamber, Post }
-import ./reshuffle { Changes, Moves }
+import ./reshuffle { Changes, Loss, Moves }
 import ./rules { Problem, belongs, everyone_belongs, is_allowed, sits_on }
 
 // Only `plan` makes one, so its parts always agree.
@@ -43,6 +43,10 @@ pub fn plan(take chamber: Chamber, take before: Arrangement, moves: Moves) -> Pl
       or can_not_be_kept(result.chamber, result.after, post)
   }
 
+  // Each lost post has the right reason, and nobody is given one that their posts don't bear out.
+  claim every loss in result.changes.lost { loss.reason == moves.reason_for(loss.post) }
+  claim every loss in result.changes.lost { is_borne_out(result, moves, loss) }
+
   // No removal is missed, so only an appointment can leave someone without a place that they need.
   claim if has_two_levels(result.chamber) and everyone_belongs(result.chamber, result.before) {
     everyone_belongs(result.chamber, result.after)
@@ -68,6 +72,25 @@ spec fn can_not_be_kept(chamber: Chamber, others: Arrangement, post: Post) -> Bo
     or post.kind == :chair and any other in others {
       other.kind == :chair and other.committee_id == post.committee_id
     }
+}
+
+// Whether a member who compares the two arrangements would find that the reason is true.
+spec fn is_borne_out(plan: Plan, moves: Moves, loss: Loss) -> Bool {
+  post = loss.post
+  match loss.reason {
+    :removed => moves.removed.has(post)
+    :released => every kept in plan.after {
+      kept.member_id != post.member_id or moves.appointed.has(kept)
+    }
+    :chair_replaced => post.kind == :chair and any other in plan.after {
+      other.kind == :chair
+        and other.committee_id == post.committee_id
+        and other.member_id != post.member_id
+    }
+    :made_member =>
+      post.kind == :substitute and sits_on(plan.after, post.member_id, post.committee_id)
+    :left_committee => not belongs(plan.chamber, plan.after, post)
+  }
 }
 
 spec fn has_two_levels(chamber: Chamber) -> Bool {

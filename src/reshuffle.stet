@@ -26,6 +26,8 @@ pub fn Moves.changes(self, chamber: Chamber, before: Arrangement) -> Changes {
     result.loses(post) == (before.has(post) and @ends(chamber, post))
   }
 
+  claim every loss in result.lost { loss.reason == @reason_for(loss.post) }
+
   new_chairs = Set.of(@appointed.filter_map(post => {
     if post.kind is :chair { post.committee_id } else { none }
   }))
@@ -48,6 +50,7 @@ fn Moves.reason_to_end(
 ) -> Reason? {
   proved require every id: CommitteeId { new_chairs.has(id) == @appoints_chair_of(id) }
   claim (result is not none) == @ends(chamber, post)
+  claim if result is some(reason) { reason == @reason_for(post) }
 
   if @appointed.has(post) { return none }
   if @removed.has(post) { return :removed }
@@ -118,4 +121,15 @@ pub spec fn Moves.ends(self, chamber: Chamber, post: Post) -> Bool {
   post.kind == :substitute and @appointed.has(place)
     or chamber.committees.get(post.committee_id)?.parent_id is some(parent_id)
       and @drops_from(chamber, place_on(parent_id, post.member_id))
+}
+
+// Why the moves end a post, if they do. Where several reasons are true, the first is given.
+pub spec fn Moves.reason_for(self, post: Post) -> Reason {
+  if @removed.has(post) { return :removed }
+  if @released.has(post.member_id) { return :released }
+  match post.kind {
+    :chair if @appoints_chair_of(post.committee_id) => :chair_replaced
+    :substitute if @appointed.has(place_on(post.committee_id, post.member_id)) => :made_member
+    else => :left_committee
+  }
 }

@@ -44,6 +44,18 @@ test "a released member keeps only what the draft appoints them to" {
   ]
 }
 
+test "where two reasons are true, what a move asked for comes first, and leaving comes last" {
+  (chair, substitute) = (post(:ann, :finance, :chair), post(:bo, :tax, :substitute))
+  appointed = Set.of([post(:bo, :finance, :chair), post(:bo, :tax)])
+  released = Set.of([Person.ann.id()])
+  expect lost_by(Moves { appointed, released, removed: Set.of([chair]) }).has((chair, :removed))
+  expect lost_by(Moves { appointed, released }).has((chair, :released))
+
+  leaving =
+    lost_by(Moves { appointed, removed: Set.of([post(:ann, :finance), post(:bo, :finance)]) })
+  expect leaving.has((chair, :chair_replaced)) and leaving.has((substitute, :made_member))
+}
+
 test "an appointment that lacks its place stays, and is a problem" {
   moves = Moves { removed: Set.of([post(:bo, :finance)]), appointed: Set.of([post(:bo, :tax)]) }
   after = moves.changes(small_chamber(), published()).applied_to(published())
