@@ -6,11 +6,7 @@ import ./reshuffle { Moves }
 // A draft is overtaken if the publication changes a post of a member or a committee that the draft
 // touches, by one of its moves or by a removal that would have followed from them.
 pub fn overtakes(published: Plan, other: Moves) -> Bool {
-  claim result == any post: Post {
-    published.before.has(post) != published.after.has(post)
-      and (other.released.has(post.member_id)
-        or any own: Post { touches(other, published, own) and are_related(post, own) })
-  }
+  claim result == is_in_conflict(published, other)
 
   // A draft that stays open gives and ends just the posts that it did before, so a review of it
   // still says what it will do.
@@ -50,6 +46,14 @@ fn any_related(some_posts: [Post], others: [Post]) -> Bool {
   members = Set.of(others.map(post => post.member_id))
   committees = Set.of(others.map(post => post.committee_id))
   some_posts.any(post => members.has(post.member_id) or committees.has(post.committee_id))
+}
+
+pub spec fn is_in_conflict(published: Plan, other: Moves) -> Bool {
+  any post: Post {
+    published.before.has(post) != published.after.has(post)
+      and (other.released.has(post.member_id)
+        or any own: Post { touches(other, published, own) and are_related(post, own) })
+  }
 }
 
 // Whether the moves name the post, or would have ended it as things stood before `published`.

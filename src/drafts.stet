@@ -6,7 +6,7 @@ import server/db { Page, Tx }
 import server/http { Created, Staff }
 import server/row
 import server/verbs { Verbs }
-import ./access
+import ./access { Whip }
 import ./accounts { Added, Name, Paging }
 
 pub fn add_routes(edit router: http.Router<Text>) {
@@ -94,4 +94,19 @@ pub fn find_open(staff: Staff<Text>, edit tx: Tx, id: Int) -> Draft {
     :published => fail error.conflict("The draft has been published.", code: "published")
     :overtaken => fail error.conflict("A conflicting draft was published first.", code: "overtaken")
   }
+}
+
+pub fn open_ids(staff: Staff<Text>, edit tx: Tx) -> List<Int> {
+  tx.all<Int>("select id from {access.drafts(staff)} where status = 'open' order by id")
+}
+
+pub fn close_as_published(whip: Whip, edit tx: Tx, id: Int) {
+  tx.must_change("update {access.drafts(whip.staff)} set status = 'published' where id = {id}")
+}
+
+pub fn close_as_overtaken(whip: Whip, edit tx: Tx, ids: [Int], by: Int) {
+  tx.execute("""
+    update {access.drafts(whip.staff)} set status = 'overtaken', overtaken_by = {by}
+    where id = any({ids})
+    """)
 }

@@ -46,7 +46,7 @@ fn publish(whip: Whip, edit tx: Tx, id: Int, approval: Approval) -> Published {
   }
 
   save(whip, edit tx, plan)
-  tx.must_change("update {access.drafts(whip.staff)} set status = 'published' where id = {id}")
+  drafts.close_as_published(whip, edit tx, id)
   notices.send_all(whip, edit tx, id, plan)
   overtaken = mark_overtaken(whip, edit tx, id, plan)
   Published { gained: plan.changes.gained.size, lost: plan.changes.lost.size, overtaken }
@@ -69,12 +69,34 @@ fn save(whip: Whip, edit tx: Tx, plan: Plan) {
 
 // Returns the ids of the drafts that it marked.
 fn mark_overtaken(whip: Whip, edit tx: Tx, published_id: Int, plan: Plan) -> List<Int> {
-  all_drafts = access.drafts(whip.staff)
-  open = tx.all<Int>("select id from {all_drafts} where status = 'open' order by id")
-  overtaken = open.filter(id => conflicts.overtakes(plan, moves.load(whip.staff, edit tx, id)))
-  tx.execute("""
-    update {all_drafts} set status = 'overtaken', overtaken_by = {published_id}
-    where id = any({overtaken})
-    """)
+  // Every open draft is compared with the publication, and is marked just if it conflicts.
+  claim if succeeds {
+    any drafts.open_ids(_, _) returned open {
+      (every id in open { was_compared(plan, id, result.has(id)) })
+        and every id in result { open.has(id) }
+    }
+  }
+
+  claim if succeeds {
+    drafts.close_as_overtaken(ids: result, by: published_id) called
+  }
+
+  open = drafts.open_ids(whip.staff, edit tx)
+  var overtaken = List<Int>()
+  for done, id in open {
+    invariant every seen in open[..done] { was_compared(plan, seen, overtaken.has(seen)) }
+    invariant every marked in overtaken { open[..done].has(marked) }
+
+    if conflicts.overtakes(plan, moves.load(whip.staff, edit tx, id)) { overtaken.push(id) }
+  }
+
+  drafts.close_as_overtaken(whip, edit tx, overtaken, by: published_id)
   overtaken
+}
+
+// Whether that draft's own moves were loaded, and bear out the verdict.
+spec fn was_compared(plan: Plan, draft_id: Int, is_overtaken: Bool) -> Bool {
+  any moves.load(_, _, asked) returned staged {
+    asked == draft_id and conflicts.is_in_conflict(plan, staged) == is_overtaken
+  }
 }
