@@ -21,6 +21,16 @@ import ./preferences
 import ./publishing
 import ./reviews
 
+// Only a publication changes a post, sends a notice or closes a draft, so its claims cover every
+// route.
+claim never uses access.editable_posts except [publishing.save]
+claim never uses access.notices_to_send except [notices.send_all]
+claim never uses publishing.save except [publishing.publish]
+claim never uses notices.send_all except [publishing.publish]
+claim never uses drafts.close_as_published except [publishing.publish]
+claim never uses drafts.close_as_overtaken except [publishing.mark_overtaken]
+claim never uses publishing.mark_overtaken except [publishing.publish]
+
 fn add_routes(edit router: http.Router<Text>) {
   accounts.add_routes(edit router)
   members.add_routes(edit router)

@@ -19,6 +19,15 @@ pub fn add_routes(edit router: http.Router<Text>) { router.query("GET /notices",
 data NewNotice is Row { draft_id: Int, member_id: MemberId, changes: json.AsText<Changes> }
 
 pub fn send_all(whip: Whip, edit tx: Tx, draft_id: Int, plan: Plan) {
+  // The rows that it inserts are one for each member, with all of their own changes and no others.
+  claim if succeeds {
+    any db.Tx.insert_all<access.Notices, sql.Everyone, NewNotice>(_, _, sent, _) returned _ {
+      sent.map(row => row.member_id) == plan.chamber.workload_limits.keys() and every row in sent {
+        row.draft_id == draft_id and are_own(row.changes.value, row.member_id, plan.changes)
+      }
+    }
+  }
+
   notices = by_member(plan.chamber, plan.changes).map(((member_id, changes)) => {
     NewNotice { draft_id, member_id, changes: json.AsText(changes) }
   })
@@ -29,16 +38,18 @@ pub fn send_all(whip: Whip, edit tx: Tx, draft_id: Int, plan: Plan) {
 fn by_member(chamber: Chamber, changes: Changes) -> List<(MemberId, Changes)> {
   // Each member gets one, with all of their own changes and nobody else's.
   claim result.map(pair => pair.0) == chamber.workload_limits.keys()
-  claim every (id, own) in result {
-    own.gained == changes.gained.filter(post => post.member_id == id)
-      and own.lost == changes.lost.filter(loss => loss.post.member_id == id)
-  }
+  claim every (id, own) in result { are_own(own, id, changes) }
 
   gained = changes.gained.group_by(post => post.member_id)
   lost = changes.lost.group_by(loss => loss.post.member_id)
   chamber.workload_limits.keys().map(id => {
     (id, Changes { gained: copy gained.get(id) else [], lost: copy lost.get(id) else [] })
   })
+}
+
+spec fn are_own(own: Changes, id: MemberId, changes: Changes) -> Bool {
+  own.gained == changes.gained.filter(post => post.member_id == id)
+    and own.lost == changes.lost.filter(loss => loss.post.member_id == id)
 }
 
 // ## Reading

@@ -1,10 +1,12 @@
 // Publishes a draft, in one transaction. This is the only module that changes anyone's posts.
 import error
 import json { Json }
+import sql
 import server/db { Tx }
 import server/http
 import server/verbs { Verbs }
 import ./access { Whip }
+import ./chamber { Post }
 import ./conflicts
 import ./drafts
 import ./moves
@@ -28,6 +30,31 @@ fn publish(whip: Whip, edit tx: Tx, id: Int, approval: Approval) -> Published {
     any drafts.find_open(_, _, asked) returned found {
       asked == id and found.revision == approval.revision
     }
+  }
+
+  // What's saved was worked out from this draft's moves, and from the limits and the posts that
+  // this transaction read.
+  claim before save(_, _, plan) { is_plan_for(id, plan) }
+
+  // It succeeds only by saving a plan, closing this draft, sending that plan's notices and marking
+  // the drafts that it overtakes. If it fails, the transaction is rolled back.
+  claim if succeeds {
+    drafts.close_as_published(id: id) called and any save(_, _, saved) returned _ {
+      (any notices.send_all(_, _, draft_id, told) returned _ {
+        draft_id == id and identical(told, saved)
+      })
+        and any mark_overtaken(_, _, by, compared) returned marked {
+          by == id and identical(compared, saved) and marked == result.overtaken
+        }
+    }
+  }
+
+  claim save.calls.size <= 1 and notices.send_all.calls.size <= 1
+  claim drafts.close_as_published.calls.size <= 1
+
+  // A plan that has no problems, and changes something, isn't refused.
+  claim after plans.plan(_, _, _) returned plan {
+    not plan.problems.is_empty() or plan.changes.is_empty() or save called
   }
 
   draft = drafts.find_open(whip.staff, edit tx, id)
@@ -55,8 +82,27 @@ fn publish(whip: Whip, edit tx: Tx, id: Int, approval: Approval) -> Published {
 fn save(whip: Whip, edit tx: Tx, plan: Plan) {
   proved require rules.is_allowed(plan.chamber, plan.after)
 
+  // If the rows were `plan.before`, then deleting and inserting these leaves `plan.after`.
+  claim if succeeds {
+    any delete_posts(_, _, deleted) returned _ {
+      any db.Tx.insert_all<access.Posts, sql.Everyone, Post>(_, _, inserted, _) returned _ {
+        every post: Post {
+          plan.after.has(post)
+            == (inserted.has(post) or plan.before.has(post) and not deleted.has(post))
+        }
+      }
+    }
+  }
+
+  claim delete_posts.calls.size <= 1 and db.Tx.insert_all.calls.size <= 1
+  claim before delete_posts(_, _, _) { db.Tx.insert_all never called }
+
   // The removals go first, since the index that allows one chair is checked row by row.
-  lost = plan.changes.lost.map(loss => loss.post)
+  delete_posts(whip, edit tx, plan.changes.lost.map(loss => loss.post))
+  _ = tx.insert_all(access.editable_posts(whip), plan.changes.gained)
+}
+
+fn delete_posts(whip: Whip, edit tx: Tx, lost: [Post]) {
   tx.execute("""
     delete from {access.editable_posts(whip)} where (committee_id, member_id, kind) in (
       select * from unnest(
@@ -64,7 +110,6 @@ fn save(whip: Whip, edit tx: Tx, plan: Plan) {
         {lost.map(post => post.member_id)}::bigint[],
         {lost.map(post => post.kind)}::text[]))
     """)
-  _ = tx.insert_all(access.editable_posts(whip), plan.changes.gained)
 }
 
 // Returns the ids of the drafts that it marked.
@@ -92,6 +137,19 @@ fn mark_overtaken(whip: Whip, edit tx: Tx, published_id: Int, plan: Plan) -> Lis
 
   drafts.close_as_overtaken(whip, edit tx, overtaken, by: published_id)
   overtaken
+}
+
+// ## Terms for claims
+
+spec fn is_plan_for(draft_id: Int, plan: Plan) -> Bool {
+  any plans.plan(chamber, before, staged) returned made {
+    identical(made, plan)
+      and (any posts.load_chamber(_) returned loaded { identical(loaded, chamber) })
+      and (any posts.load(_) returned loaded { identical(loaded, before) })
+      and any moves.load(_, _, asked) returned loaded {
+        asked == draft_id and identical(loaded, staged)
+      }
+  }
 }
 
 // Whether that draft's own moves were loaded, and bear out the verdict.
