@@ -119,7 +119,11 @@ Moves is tables.Shared {
   fixed = ["draft_id"]
 }
 
-pub fn moves(_: Staff<Text>) -> AllRows<Moves> { Moves.rows() }
+pub fn moves(_: Staff<Text>) -> sql.Rows<Moves> { Moves.rows().read_only() }
+
+pub fn editable_moves(_: Staff<Text>, draft_id: Int) -> AllRows<Moves> {
+  Moves.rows().restrict_to("draft_id = {draft_id}")
+}
 
 pub type Notices {}
 Notices is tables.Shared { name = "notice" }

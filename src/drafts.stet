@@ -60,19 +60,24 @@ fn add_draft(staff: Staff<Text>, edit tx: Tx, new: NewDraft) -> Created<Added> {
     fail error.bad_request("There's no such draft to copy.", code: "unknown_draft")
   }
 
-  added = row.required(tx.execute_one<Added>("""
-    insert into {drafts} (title, author_id) values ({new.title}, {access.account_id(staff.id)})
-    returning id
-    """))
+  added = insert_empty(staff, edit tx, new.title)
   if new.copy_of is some(id) {
     tx.execute("""
-      insert into {access.moves(staff)} (draft_id, action, member_id, committee_id, kind)
+      insert into {access.editable_moves(staff, added.id)}
+        (draft_id, action, member_id, committee_id, kind)
       select {added.id}, action, member_id, committee_id, kind from {access.moves(staff)}
       where draft_id = {id} order by id
       """)
   }
 
   Created(added)
+}
+
+fn insert_empty(staff: Staff<Text>, edit tx: Tx, title: Name) -> Added {
+  row.required(tx.execute_one<Added>("""
+    insert into {access.drafts(staff)} (title, author_id)
+    values ({title}, {access.account_id(staff.id)}) returning id
+    """))
 }
 
 fn discard_draft(staff: Staff<Text>, edit tx: Tx, id: Int) {

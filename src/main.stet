@@ -31,6 +31,13 @@ claim never uses drafts.close_as_published except [publishing.publish]
 claim never uses drafts.close_as_overtaken except [publishing.mark_overtaken]
 claim never uses publishing.mark_overtaken except [publishing.publish]
 
+// A draft's moves change only in a transaction that has created it, or has found it open and given
+// it a new revision. So the revision that the whip names stands for one set of moves.
+claim before access.editable_moves(_, draft_id) inside db.change {
+  moves.revise(id: draft_id) returned _
+    or any drafts.insert_empty(_, _, _) returned added { added.id == draft_id }
+}
+
 fn add_routes(edit router: http.Router<Text>) {
   accounts.add_routes(edit router)
   members.add_routes(edit router)

@@ -93,8 +93,8 @@ fn add_moves(staff: Staff<Text>, edit tx: Tx, id: Int, new: NewMoves) -> Revised
 
   committees.require_known(edit tx, rows.filter_map(new_row => new_row.move.committee_id))
 
-  moves = access.moves(staff)
-  staged = row.required(tx.one<Int>("select count(*) from {moves} where draft_id = {id}"))
+  moves = access.editable_moves(staff, id)
+  staged = row.required(tx.one<Int>("select count(*) from {moves}"))
   if staged > max_moves - rows.size {
     fail error.conflict("The draft would have too many moves.", code: "too_many_moves")
   }
@@ -108,11 +108,13 @@ fn add_moves(staff: Staff<Text>, edit tx: Tx, id: Int, new: NewMoves) -> Revised
 
 fn withdraw_move(staff: Staff<Text>, edit tx: Tx, id: Int, move_id: Int) -> Revised {
   revised = revise(staff, edit tx, id)
-  tx.must_change("delete from {access.moves(staff)} where draft_id = {id} and id = {move_id}")
+  tx.must_change("delete from {access.editable_moves(staff, id)} where id = {move_id}")
   revised
 }
 
 fn revise(staff: Staff<Text>, edit tx: Tx, id: Int) -> Revised {
+  claim if succeeds { drafts.find_open(id: id) returned _ }
+
   draft = drafts.find_open(staff, edit tx, id)
   row.required(tx.execute_one<Revised>("""
     update {access.drafts(staff)} set revision = revision + 1 where id = {draft.id}
