@@ -159,5 +159,39 @@ pub Migrations is db.Schema {
           unique (member_id, committee_id))
         """,
     ),
+
+    // The proof that no automatic removal is missed takes this for granted.
+    db_rules.always(
+      "parent_is_full_committee",
+      "committee",
+      """
+        not exists (
+          select 1 from committee parent
+          where parent.id = committee.parent_id and parent.parent_id is not null)
+        """,
+    ),
+
+    // A proof can't see what a statement does, so these three check a publication's rows.
+    db_rules.on_update(
+      "publication_tells_everyone",
+      "draft",
+      """
+        new.status <> 'published'
+        or (select count(*) from notice where draft_id = new.id) = (select count(*) from member)
+        """,
+    ),
+    db_rules.on_insert(
+      "notice_is_of_publication",
+      "notice",
+      "exists (select 1 from draft where id = new.draft_id and status = 'published')",
+    ),
+    db_rules.on_update(
+      "overtaken_by_publication",
+      "draft",
+      """
+        new.overtaken_by is null or exists (
+          select 1 from draft winner where winner.id = new.overtaken_by and winner.status = 'published')
+        """,
+    ),
   ]
 }

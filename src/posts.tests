@@ -1,8 +1,5 @@
-import sql
-import server/db
 import server/scenarios
-import server/test_db
-import ./scenes { posts_of, sign_in, whip, with_rows }
+import ./scenes { posts_of, refusal_of, sign_in, whip, with_rows }
 
 with scenarios
 
@@ -37,14 +34,6 @@ test "a limit can't be lowered past what's published" {
     expect whip().patch("/committees/1", `{"places":1}`).status() == 204
     expect whip().patch("/members/3", `{"workload_limit":1}`).status() == 204
   })
-}
-
-fn refusal_of(statement: sql.Statement) -> Text {
-  with db.Pool = db.new_pool(), db.Db = test_db.of_scene() {
-    _ = db.execute(statement) catch e { return e.operator_message() }
-  }
-
-  "accepted"
 }
 
 test "the database refuses a write that breaks a rule, whoever sends it" {

@@ -1,8 +1,8 @@
 import tasks
 import server/scenarios
 import ./scenes {
-  add_to_office, ann, appoint, bo, cy, di, draft_of, finance, health, posts_of, release, remove,
-  send_publish, stage, tax, whip, with_chamber,
+  add_to_office, ann, appoint, bo, cy, di, draft_of, finance, health, new_member, posts_of, release,
+  remove, send_publish, stage, tax, whip, with_chamber,
 }
 
 with scenarios
@@ -91,6 +91,19 @@ test "a move that's added during a publication is never lost or published unseen
     )
     expect (published, staged) is (200, 409) | (409, 200)
     expect posts_of(bo) == ["member of {finance}"]
+  })
+}
+
+test "a member who is entered during a publication is told of it, or came after it" {
+  with_chamber(() => {
+    draft = draft_of([appoint(di, health)])
+    (published, ed) = simulate(
+      only: [],
+      () => tasks.all(() => send_publish(draft).status(), () => new_member("Ed")),
+    )
+    expect published == 200
+    told = whip().get("/notices?member_id={ed}").int_at("items.size")
+    expect told <= 1 and whip().get("/notices").int_at("items.size") == 4 + told
   })
 }
 

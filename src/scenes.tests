@@ -124,3 +124,12 @@ pub fn prefer(member_id: Int, committee_ids: [Int]) -> Reply {
   body = json.object().put("committee_ids", committee_ids).finish()
   whip().put("/members/{member_id}/preferences", body)
 }
+
+// Sends a statement straight to the database, as no route would.
+pub fn refusal_of(statement: sql.Statement) -> Text {
+  with db.Pool = db.new_pool(), db.Db = test_db.of_scene() {
+    _ = db.execute(statement) catch e { return e.operator_message() }
+  }
+
+  "accepted"
+}
