@@ -37,5 +37,10 @@
 - Anyone in the office may change or discard any draft that isn't published, whoever wrote it.
 - Nobody is suggested for a committee that they didn't list, for a place or a chair that the draft
   removes them from, or at all if the draft releases them.
+- Nobody is suggested for a post until the draft leaves them with the places that it needs. For a
+  subcommittee's chair, those are on both the subcommittee and its parent.
+- Candidates who are equally keen and equally busy are listed by their id.
+- If several reasons for a lost post are true, the first of these is given: `removed`, `released`,
+  `chair_replaced` or `made_member`, `left_committee`.
 - A notice's `text` uses the committees' names as they are when it's read.
 - The token in `ADMIN_TOKEN` can't be revoked through the API. Change the setting.

@@ -16,36 +16,65 @@ pub data Vacancy is Json {
   candidates: List<Candidate>,
 }
 
-// Candidates are ordered by how highly they ranked the committee, and then by who has less to do.
-// Each could take the post alone, so one member may be listed for more than they could take
-// together.
+// Each candidate could take the post alone, so one member may be listed for more than they could
+// take together.
 pub fn suggest(plan: Plan, moves: Moves, preferences: [Preference]) -> List<Vacancy> {
+  // The vacancies are just the places that the draft leaves open.
+  claim every vacancy in result { is_open(plan, vacancy) }
+  claim every id: CommitteeId, kind: Kind { is_covered(plan, result, id, kind) }
+
+  claim every vacancy in result { has_its_candidates(vacancy, plan, moves, preferences) }
+
   filled = rules.count_filled(plan.after)
   workloads = rules.count_workloads(plan.after)
   by_committee = preferences.group_by(preference => preference.committee_id)
 
   var vacancies = List<Vacancy>()
   for committee_id, committee in plan.chamber.committees {
-    for kind in Kind.all {
+    invariant every vacancy in vacancies { is_open(plan, vacancy) }
+    invariant every vacancy in vacancies { has_its_candidates(vacancy, plan, moves, preferences) }
+    invariant every id: CommitteeId, kind: Kind {
+      _rest.has(id) or is_covered(plan, vacancies, id, kind)
+    }
+
+    spec earlier = vacancies
+    for done, kind in Kind.all {
+      invariant every vacancy in vacancies { is_open(plan, vacancy) }
+      invariant every vacancy in vacancies { has_its_candidates(vacancy, plan, moves, preferences) }
+      invariant every vacancy in earlier { vacancies.has(vacancy) }
+      invariant every seen in Kind.all[..done] { is_covered(plan, vacancies, committee_id, seen) }
+
       open_places = committee.places_for(kind) - (filled.get((committee_id, kind)) else 0)
       if open_places <= 0 { continue }
 
-      var candidates = List<Candidate>()
-      for Preference { member_id, rank, .. } in by_committee.get(committee_id) else [] {
-        (post, workload) = (Post { committee_id, member_id, kind }, workloads.get(member_id) else 0)
-        if not is_turned_away(moves, post) and could_take(plan, moves, post, workload) {
-          candidates.push(Candidate { member_id, rank, workload })
-        }
-      }
-
-      candidates.sort_by(
-        candidate => (candidate.rank, candidate.workload, Int(candidate.member_id))
-      )
+      wishes = by_committee.get(committee_id) else []
+      prove wishes == preferences.filter(wish => wish.committee_id == committee_id)
+      candidates = find_candidates(plan, moves, workloads, wishes, kind)
       vacancies.push(Vacancy { committee_id, kind, open_places, candidates })
     }
   }
 
   vacancies
+}
+
+fn find_candidates(
+  plan: Plan,
+  moves: Moves,
+  workloads: Map<MemberId, Int>,
+  wishes: [Preference],
+  kind: Kind,
+) -> List<Candidate> {
+  proved require every id: MemberId { (workloads.get(id) else 0) == workload_of(plan, id) }
+  claim are_candidates(result, plan, moves, wishes, kind)
+
+  var candidates = wishes.filter_map((Preference { member_id, committee_id, rank }) => {
+    (post, workload) = (Post { committee_id, member_id, kind }, workloads.get(member_id) else 0)
+    if is_turned_away(moves, post) or not could_take(plan, moves, post, workload) { return none }
+    Candidate { member_id, rank, workload }
+  })
+
+  candidates.sort_by(candidate => (candidate.rank, candidate.workload, Int(candidate.member_id)))
+  candidates
 }
 
 // Nobody is suggested for what the draft has just taken from them.
@@ -58,10 +87,14 @@ fn is_turned_away(moves: Moves, post: Post) -> Bool {
 }
 
 fn could_take(plan: Plan, moves: Moves, post: Post, workload: Int) -> Bool {
-  if plan.after.has(post) { return false }
-  if plan.chamber.place_needed_for(post) is some(place) and not plan.after.has(place) {
-    return false
+  claim if workload == workload_of(plan, post.member_id) and not is_turned_away(moves, post) {
+    result == is_eligible(plan, moves, post)
   }
+
+  if plan.after.has(post) { return false }
+
+  // In an unfinished draft, a subcommittee's member may not sit on its parent yet.
+  if lacks_place(plan, post) or lacks_place(plan, post.with_kind(:member)) { return false }
 
   limit = plan.chamber.workload_limits.get(post.member_id)
     else panic("a foreign key keeps each stored id in the chamber")
@@ -73,4 +106,106 @@ fn could_take(plan: Plan, moves: Moves, post: Post, workload: Int) -> Bool {
     :substitute if plan.after.has(post.with_kind(:member)) => false
     else => workload < limit
   }
+}
+
+fn lacks_place(plan: Plan, post: Post) -> Bool {
+  plan.chamber.place_needed_for(post) is some(place) and not plan.after.has(place)
+}
+
+// ## Terms for claims
+
+// How many more posts of this kind the committee has places for, once the draft is published.
+spec fn room(plan: Plan, id: CommitteeId, kind: Kind) -> Int {
+  committee = plan.chamber.committees.get(id) else return 0
+  filled = plan.after.count(post => post.committee_id == id and post.kind == kind)
+  match kind {
+    :member => committee.places - filled
+    :substitute => committee.substitute_places - filled
+    :chair => 1 - filled
+  }
+}
+
+spec fn workload_of(plan: Plan, id: MemberId) -> Int {
+  plan.after.count(post => post.member_id == id)
+}
+
+spec fn is_open(plan: Plan, vacancy: Vacancy) -> Bool {
+  0 < vacancy.open_places and vacancy.open_places == room(plan, vacancy.committee_id, vacancy.kind)
+}
+
+spec fn is_covered(plan: Plan, vacancies: [Vacancy], id: CommitteeId, kind: Kind) -> Bool {
+  room(plan, id, kind) <= 0
+    or any vacancy in vacancies { vacancy.committee_id == id and vacancy.kind == kind }
+}
+
+// The candidates are just those who listed the committee and are eligible, in order.
+spec fn has_its_candidates(
+  vacancy: Vacancy,
+  plan: Plan,
+  moves: Moves,
+  preferences: [Preference],
+) -> Bool {
+  wishes = preferences.filter(wish => wish.committee_id == vacancy.committee_id)
+  are_candidates(vacancy.candidates, plan, moves, wishes, vacancy.kind)
+}
+
+spec fn are_candidates(
+  candidates: [Candidate],
+  plan: Plan,
+  moves: Moves,
+  wishes: [Preference],
+  kind: Kind,
+) -> Bool {
+  opaque
+  is_in_order(candidates)
+    and (every candidate in candidates {
+      any wish in wishes {
+        is_eligible(plan, moves, wished_post(wish, kind)) and stands_for(candidate, plan, wish)
+      }
+    })
+    and every wish in wishes {
+      not is_eligible(plan, moves, wished_post(wish, kind))
+        or any candidate in candidates { stands_for(candidate, plan, wish) }
+    }
+}
+
+spec fn wished_post(wish: Preference, kind: Kind) -> Post {
+  Post { committee_id: wish.committee_id, member_id: wish.member_id, kind }
+}
+
+spec fn stands_for(candidate: Candidate, plan: Plan, wish: Preference) -> Bool {
+  candidate.member_id == wish.member_id
+    and candidate.rank == wish.rank
+    and candidate.workload == workload_of(plan, wish.member_id)
+}
+
+// The keenest comes first, then the least busy, and then whoever was entered first.
+spec fn is_in_order(candidates: [Candidate]) -> Bool {
+  every later in 0..candidates.size {
+    every earlier in 0..later { may_precede(candidates[earlier], candidates[later]) }
+  }
+}
+
+spec fn may_precede(a: Candidate, b: Candidate) -> Bool {
+  if a.rank != b.rank { return a.rank < b.rank }
+  if a.workload != b.workload { return a.workload < b.workload }
+  Int(a.member_id) <= Int(b.member_id)
+}
+
+// Whether the member could be given the post, if it had room. A substitute who is made a member
+// gives up the one post for the other.
+spec fn is_eligible(plan: Plan, moves: Moves, post: Post) -> Bool {
+  limit = plan.chamber.workload_limits.get(post.member_id) else return false
+  (place, substitute) = (Post { ..post, kind: :member }, Post { ..post, kind: :substitute })
+  gives_one_up = post.kind == :member and plan.after.has(substitute)
+  not plan.after.has(post)
+    and not moves.asks_for_end_of(post)
+    and rules.belongs(plan.chamber, plan.after, post)
+    and workload_of(plan, post.member_id) + 1 - Int(gives_one_up) <= limit
+    and match post.kind {
+      :member =>
+        not moves.removed.has(substitute) and not (gives_one_up and moves.appointed.has(substitute))
+      :substitute => not moves.removed.has(place) and not plan.after.has(place)
+      :chair => true
+    }
 }

@@ -22,6 +22,17 @@ test "the keener member comes first, then the less busy, and nobody who didn't a
   expect suggested_posts(moves, []).is_empty()
 }
 
+test "a subcommittee's chair is only offered to those who sit on its parent" {
+  appointed = Set.of([post(:cy, :tax)])
+  removed = Set.of([post(:ann, :tax, :chair)])
+  wishes = [wish(:cy, :tax, 1)]
+  expect suggested_posts(Moves { appointed, removed }, wishes).is_empty()
+
+  with_parent = appointed.union(Set.of([post(:cy, :finance)]))
+  expect suggested_posts(Moves { appointed: with_parent, removed }, wishes)
+    == [post(:cy, :tax, :chair)]
+}
+
 fn all_posts() -> List<Post> {
   Person.all.flat_map(person => {
     Panel.all.flat_map(panel => Kind.all.map(kind => post(person, panel, kind)))
