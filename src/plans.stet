@@ -30,6 +30,8 @@ pub fn plan(take chamber: Chamber, take before: Arrangement, moves: Moves) -> Pl
   claim result.problems.is_empty()
     == (is_allowed(result.chamber, result.after) and result.before.has_all(moves.removed))
 
+  claim moves.lead_to(result.chamber, result.before, result.after)
+
   // Every move takes effect, and nobody gains a post in any other way.
   claim every post in moves.appointed { result.after.has(post) }
   claim every post in result.after {

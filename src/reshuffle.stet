@@ -123,6 +123,12 @@ pub spec fn Moves.ends(self, chamber: Chamber, post: Post) -> Bool {
       and @drops_from(chamber, place_on(parent_id, post.member_id))
 }
 
+pub spec fn Moves.lead_to(self, chamber: Chamber, before: Arrangement, after: Arrangement) -> Bool {
+  every post: Post {
+    after.has(post) == (@appointed.has(post) or before.has(post) and not @ends(chamber, post))
+  }
+}
+
 // Why the moves end a post, if they do. Where several reasons are true, the first is given.
 pub spec fn Moves.reason_for(self, post: Post) -> Reason {
   if @removed.has(post) { return :removed }

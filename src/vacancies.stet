@@ -1,7 +1,9 @@
 // Finds the posts that a draft would leave vacant, and the members who want them and could take
 // them.
+part proofs/vacancies
+
 import json { Json }
-import ./chamber { CommitteeId, Kind, MemberId, Post, Preference }
+import ./chamber { Arrangement, Chamber, CommitteeId, Kind, MemberId, Post, Preference }
 import ./plans { Plan }
 import ./reshuffle { Moves }
 import ./rules
@@ -24,6 +26,17 @@ pub fn suggest(plan: Plan, moves: Moves, preferences: [Preference]) -> List<Vaca
   claim every id: CommitteeId, kind: Kind { is_covered(plan, result, id, kind) }
 
   claim every vacancy in result { has_its_candidates(vacancy, plan, moves, preferences) }
+
+  // So `a_candidate_can_be_appointed` applies to each of them.
+  claim every vacancy in result {
+    every candidate in vacancy.candidates {
+      is_offered(plan, moves, Post {
+        committee_id: vacancy.committee_id,
+        member_id: candidate.member_id,
+        kind: vacancy.kind,
+      })
+    }
+  }
 
   filled = rules.count_filled(plan.after)
   workloads = rules.count_workloads(plan.after)
@@ -110,6 +123,32 @@ fn could_take(plan: Plan, moves: Moves, post: Post, workload: Int) -> Bool {
 
 fn lacks_place(plan: Plan, post: Post) -> Bool {
   plan.chamber.place_needed_for(post) is some(place) and not plan.after.has(place)
+}
+
+// Taking up a suggestion does no harm. If a draft has no problems, it still has none once it also
+// appoints a candidate, who gets the post. Nobody loses one, apart from a substitute who moves up.
+pub proof fn a_candidate_can_be_appointed(
+  chamber: Chamber,
+  before: Arrangement,
+  moves: Moves,
+  more: Moves,
+  post: Post,
+) {
+  require adds_appointment(moves, more, post)
+
+  claim if plans.plan(chamber, before, moves) returns plan
+      and plans.plan(chamber, before, more) returns next
+      and is_offered(plan, moves, post) {
+    is_taken_up(plan.after, next.after, post)
+      and (next.problems.is_empty() or not plan.problems.is_empty())
+  }
+
+  if plans.plan(chamber, before, moves) returns plan
+      and plans.plan(chamber, before, more) returns next
+      and is_offered(plan, moves, post) {
+    takes_it_up(plan, moves, more, next.after, post)
+    if plan.problems.is_empty() { stays_allowed(plan, moves, next.after, post) }
+  }
 }
 
 // ## Terms for claims
@@ -207,5 +246,26 @@ spec fn is_eligible(plan: Plan, moves: Moves, post: Post) -> Bool {
         not moves.removed.has(substitute) and not (gives_one_up and moves.appointed.has(substitute))
       :substitute => not moves.removed.has(place) and not plan.after.has(place)
       :chair => true
+    }
+}
+
+spec fn is_offered(plan: Plan, moves: Moves, post: Post) -> Bool {
+  room(plan, post.committee_id, post.kind) > 0 and is_eligible(plan, moves, post)
+}
+
+spec fn is_taken_up(was: Arrangement, now: Arrangement, post: Post) -> Bool {
+  every other: Post {
+    now.has(other)
+      == (other == post
+        or was.has(other)
+          and not (post.kind == :member and other == Post { ..post, kind: :substitute }))
+  }
+}
+
+spec fn adds_appointment(moves: Moves, more: Moves, post: Post) -> Bool {
+  identical(more.removed, moves.removed)
+    and identical(more.released, moves.released)
+    and every other: Post {
+      more.appointed.has(other) == (moves.appointed.has(other) or other == post)
     }
 }

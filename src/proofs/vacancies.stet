@@ -1,0 +1,107 @@
+// The steps of `a_candidate_can_be_appointed`.
+part of vacancies
+
+// One more appointment changes which posts end only where it replaces one.
+proof fn ends_the_same(chamber: Chamber, moves: Moves, more: Moves, post: Post, other: Post) {
+  require adds_appointment(moves, more, post), other != post, not moves.asks_for_end_of(post)
+  require if chamber.committees.get(post.committee_id)?.parent_id is some(parent_id) {
+    place = Post { committee_id: parent_id, member_id: post.member_id, kind: :member }
+    moves.appointed.has(place) or not moves.asks_for_end_of(place)
+  }
+
+  claim more.ends(chamber, other)
+    == (moves.ends(chamber, other) or not moves.appointed.has(other) and replaces(post, other))
+}
+
+spec fn replaces(post: Post, other: Post) -> Bool {
+  post.kind == :chair and other.kind == :chair and other.committee_id == post.committee_id
+    or post.kind == :member and other == Post { ..post, kind: :substitute }
+}
+
+proof fn count_of_subset(some_posts: [Post], all: [Post], test: fn(Post) -> Bool) {
+  require some_posts.all_distinct(post => post),
+    every post in some_posts { not test(post) or all.has(post) }
+  claim some_posts.count(test) <= all.count(test)
+
+  pigeonhole(some_posts.filter(test), post => post, all.filter(test))
+}
+
+proof fn count_when_taken_up(
+  was: Arrangement,
+  now: Arrangement,
+  post: Post,
+  test: fn(Post) -> Bool,
+) {
+  require is_taken_up(was, now, post)
+
+  spec substitute = Post { ..post, kind: :substitute }
+  claim now.count(test) + Int(post.kind == :member and was.has(substitute) and test(substitute))
+    <= was.count(test) + Int(test(post))
+
+  if post.kind == :member and was.has(substitute) {
+    distinct_push(now.keys(), substitute, each => each)
+    count_of_subset(now.keys() + [substitute], was.keys() + [post], test)
+  } else {
+    count_of_subset(now.keys(), was.keys() + [post], test)
+  }
+}
+
+proof fn stays_allowed(plan: Plan, moves: Moves, now: Arrangement, post: Post) {
+  require rules.is_allowed(plan.chamber, plan.after), is_offered(plan, moves, post)
+  require is_taken_up(plan.after, now, post)
+  claim rules.is_allowed(plan.chamber, now)
+
+  prove every id, committee in plan.chamber.committees {
+    now.count(held => held.committee_id == id and held.kind == :member) <= committee.places
+      and now.count(held => held.committee_id == id and held.kind == :substitute)
+        <= committee.substitute_places
+      and now.count(held => held.committee_id == id and held.kind == :chair) <= 1
+  } by {
+    count_when_taken_up(
+      plan.after,
+      now,
+      post,
+      held => held.committee_id == id and held.kind == :member,
+    )
+    count_when_taken_up(
+      plan.after,
+      now,
+      post,
+      held => held.committee_id == id and held.kind == :substitute,
+    )
+    count_when_taken_up(
+      plan.after,
+      now,
+      post,
+      held => held.committee_id == id and held.kind == :chair,
+    )
+  }
+
+  prove every id, limit in plan.chamber.workload_limits {
+    now.count(held => held.member_id == id) <= limit
+  } by {
+    count_when_taken_up(plan.after, now, post, held => held.member_id == id)
+  }
+
+  prove rules.everyone_belongs(plan.chamber, now)
+  prove rules.nobody_substitutes_for_themselves(now)
+}
+
+proof fn takes_it_up(plan: Plan, moves: Moves, more: Moves, now: Arrangement, post: Post) {
+  require adds_appointment(moves, more, post), is_offered(plan, moves, post)
+  require moves.lead_to(plan.chamber, plan.before, plan.after),
+    more.lead_to(plan.chamber, plan.before, now)
+  claim is_taken_up(plan.after, now, post)
+
+  prove if post.kind == :chair {
+    every held in plan.after { not replaces(post, held) }
+  }
+
+  prove every other: Post {
+    if other != post {
+      now.has(other) == (plan.after.has(other) and not replaces(post, other))
+    }
+  } by {
+    ends_the_same(plan.chamber, moves, more, post, other)
+  }
+}
