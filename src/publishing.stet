@@ -141,7 +141,8 @@ fn mark_overtaken(whip: Whip, edit tx: Tx, published_id: Int, plan: Plan) -> Lis
 
 // ## Terms for claims
 
-spec fn is_plan_for(draft_id: Int, plan: Plan) -> Bool {
+// Whether the plan was made from the limits, the posts and that draft's moves, as they were loaded.
+pub spec fn is_plan_for(draft_id: Int, plan: Plan) -> Bool {
   any plans.plan(chamber, before, staged) returned made {
     identical(made, plan)
       and (any posts.load_chamber(_) returned loaded { identical(loaded, chamber) })

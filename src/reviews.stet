@@ -8,8 +8,9 @@ import ./access
 import ./chamber { Post, Preference }
 import ./drafts
 import ./moves
-import ./plans
+import ./plans { Plan }
 import ./posts
+import ./publishing { is_plan_for }
 import ./reshuffle { Loss }
 import ./rules { Problem }
 import ./vacancies { Vacancy }
@@ -30,6 +31,17 @@ data Review is Json {
 }
 
 fn review(staff: Staff<Text>, edit tx: Tx, id: Int) -> Review {
+  // It shows the plan that publishing would save, and the revision that was read with it.
+  claim if succeeds {
+    any plans.plan(_, _, _) returned plan { is_plan_for(id, plan) and shows(result, plan) }
+  }
+
+  claim if succeeds {
+    any drafts.find_open(_, _, asked) returned found {
+      asked == id and found.revision == result.revision
+    }
+  }
+
   draft = drafts.find_open(staff, edit tx, id)
   plan =
     plans.plan(posts.load_chamber(edit tx), posts.load(edit tx), moves.load(staff, edit tx, id))
@@ -42,9 +54,28 @@ fn review(staff: Staff<Text>, edit tx: Tx, id: Int) -> Review {
   }
 }
 
+spec fn shows(review: Review, plan: Plan) -> Bool {
+  review.problems == plan.problems
+    and review.gained == plan.changes.gained
+    and review.lost == plan.changes.lost
+    and review.can_publish
+      == (plan.problems.size == 0 and review.gained.size + review.lost.size > 0)
+}
+
 data Suggestions is Json { revision: Int, vacancies: List<Vacancy> }
 
 fn suggest(staff: Staff<Text>, edit tx: Tx, id: Int) -> Suggestions {
+  // The reply is what `vacancies.suggest` made of this draft.
+  claim if succeeds {
+    any vacancies.suggest(plan, staged, _) returned found {
+      found == result.vacancies
+        and is_plan_for(id, plan)
+        and any moves.load(_, _, asked) returned loaded {
+          asked == id and identical(loaded, staged)
+        }
+    }
+  }
+
   draft = drafts.find_open(staff, edit tx, id)
   staged = moves.load(staff, edit tx, id)
   plan = plans.plan(posts.load_chamber(edit tx), posts.load(edit tx), staged)
