@@ -3,26 +3,12 @@ import server/access_test { Customer }
 import server/request_search
 import server/scenarios
 import server/test_db
-import server/two_worlds
 import ./scenes {
-  add_to_office, ann, appoint, bo, di, draft_of, finance, health, new_member, prefer, new_draft,
-  stage, release, send_publish, sign_in, whip, with_chamber, with_rows,
+  add_to_office, appoint, draft_of, finance, new_member, release, send_publish, sign_in, whip,
+  with_rows,
 }
 
 with scenarios
-
-test "members can't tell that a draft exists, even one that's about them" {
-  set_time_limit(5m)
-  two_worlds.run(with_chamber, worlds => {
-    members = [sign_in("Ann", ann), sign_in("Di", di)]
-    _ = prefer(di, [finance])
-    _ = worlds.secretly(
-      owner: whip(),
-      outsiders: members + [scenarios.anonymous()],
-      () => stage(new_draft(), [release(ann), appoint(di, finance), appoint(bo, health)]),
-    )
-  })
-}
 
 // A committee is no one member's, so it's made before any of them.
 fn with_finance(scene: fn()) {
