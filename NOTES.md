@@ -42,5 +42,6 @@
 - Candidates who are equally keen and equally busy are listed by their id.
 - If several reasons for a lost post are true, the first of these is given: `removed`, `released`,
   `chair_replaced` or `made_member`, `left_committee`.
+- Notices are numbered without gaps, so a member can't count the publications that were rolled back.
 - A notice's `text` uses the committees' names as they are when it's read.
 - The token in `ADMIN_TOKEN` can't be revoked through the API. Change the setting.

@@ -193,5 +193,15 @@ pub Migrations is db.Schema {
           select 1 from draft winner where winner.id = new.overtaken_by and winner.status = 'published')
         """,
     ),
+
+    // A sequence skips the ids that a rolled-back publication took, and members would see the gap.
+    db.step(
+      "number_notices_without_gaps",
+      """
+        create function next_notice_id() returns bigint volatile language sql
+          as 'select coalesce(max(id), 0) + 1 from notice';
+        alter table notice alter column id set default next_notice_id()
+        """,
+    ),
   ]
 }

@@ -52,9 +52,12 @@ fn publish(whip: Whip, edit tx: Tx, id: Int, approval: Approval) -> Published {
   claim save.calls.size <= 1 and notices.send_all.calls.size <= 1
   claim drafts.close_as_published.calls.size <= 1
 
-  // A plan that has no problems, and changes something, isn't refused.
+  // A plan that has no problems, and changes something, isn't refused unless the database fails.
   claim after plans.plan(_, _, _) returned plan {
-    not plan.problems.is_empty() or plan.changes.is_empty() or save called
+    not plan.problems.is_empty()
+      or plan.changes.is_empty()
+      or save called
+      or notices.send_all failed _
   }
 
   draft = drafts.find_open(whip.staff, edit tx, id)
@@ -72,9 +75,11 @@ fn publish(whip: Whip, edit tx: Tx, id: Int, approval: Approval) -> Published {
     fail error.conflict("The draft would change nothing.", code: "no_changes")
   }
 
+  // Two publications at once want the same id for their first notice, so one waits here. Going
+  // first means that it holds no lock that the other needs, and they don't deadlock.
+  notices.send_all(whip, edit tx, id, plan)
   save(whip, edit tx, plan)
   drafts.close_as_published(whip, edit tx, id)
-  notices.send_all(whip, edit tx, id, plan)
   overtaken = mark_overtaken(whip, edit tx, id, plan)
   Published { gained: plan.changes.gained.size, lost: plan.changes.lost.size, overtaken }
 }

@@ -1,5 +1,6 @@
 // Members learn nothing of a draft until it's published, and then only its result.
 import json
+import tasks
 import server/scenarios { Reply, TestClient }
 import server/two_worlds
 import ./scenes {
@@ -115,5 +116,17 @@ test "members can't tell which of two drafts with the same result was published"
       () => with_status(200, send_publish(plain)),
       () => with_status(200, send_publish(reworked, revision: 2)),
     )
+  })
+}
+
+// A member sees their notices' ids, so a gap would tell them of a publication that was rolled back.
+test "a draft that loses a race to be published leaves no gap in the notices' ids" {
+  with_chamber(() => {
+    rivals = [draft_of([appoint(di, health)]), draft_of([appoint(di, finance, "substitute")])]
+    _ = simulate(only: [], () => tasks.map_index(2, at => send_publish(rivals[at])))
+    expect send_publish(draft_of([remove(bo, finance)])).status() == 200
+
+    own = sign_in("Di", di).get("/notices")
+    expect (own.int_at("items.0.id"), own.int_at("items.1.id")) == (8, 4)
   })
 }

@@ -26,4 +26,6 @@ with running() as first, running(1) as second, ThreadPoolExecutor(12) as pool:
                 holders = second.ok("GET", f"/posts?committee_id={committees[at % 3]}")["items"]
                 assert [post["member_id"] for post in holders] == [members[at]], holders
 
-    assert len(first.ok("GET", f"/notices?member_id={members[0]}")["items"]) == 15
+    # The drafts that lost have left no gaps in the ids.
+    notices = first.ok("GET", f"/notices?member_id={members[0]}")["items"]
+    assert [notice["id"] for notice in reversed(notices)] == [1 + 12 * n for n in range(15)], notices
