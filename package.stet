@@ -8,4 +8,11 @@ limits src/main.stet
   // One file says which rows a statement can reach.
   only src/access may use server/tables
   only src/publishing may use src/access.editable_posts
+
+  // Work on a draft writes nothing that a member can read, until it's published.
+  only src/members may use src/access.editable_members, src/access.member_accounts
+  only src/committees may use src/access.editable_committees
+  only src/preferences may use src/access.preferences_of
+  only src/accounts may use src/access.accounts
+
   nobody may use db.unchecked

@@ -38,7 +38,20 @@ claim before access.editable_moves(_, draft_id) inside db.change {
     or any drafts.insert_empty(_, _, _) returned added { added.id == draft_id }
 }
 
+// Every other route is for the office alone, including any that's added later.
+spec fn is_for_members(route: Str) -> Bool {
+  route == "GET /healthz"
+    or route == "GET /members"
+    or route == "GET /committees"
+    or route == "GET /posts"
+    or route == "GET /notices"
+    or route == "GET /members/:id/preferences"
+    or route == "PUT /members/:id/preferences"
+}
+
 fn add_routes(edit router: http.Router<Text>) {
+  claim before http.Router.adds(_, route, _) { route.entry is :staff or is_for_members(route.text) }
+
   accounts.add_routes(edit router)
   members.add_routes(edit router)
   committees.add_routes(edit router)

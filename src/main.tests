@@ -1,11 +1,12 @@
 // Tests of the whole service, which find its routes by themselves.
+import sql
 import server/access_test { Customer }
 import server/request_search
-import server/scenarios
+import server/scenarios { Reply, TestClient, anonymous }
 import server/test_db
 import ./scenes {
-  add_to_office, appoint, draft_of, finance, new_member, release, send_publish, sign_in, whip,
-  with_rows,
+  add_to_office, ann, appoint, di, draft_of, finance, health, new_member, release, send_publish,
+  sign_in, whip, with_chamber, with_rows,
 }
 
 with scenarios
@@ -63,6 +64,62 @@ test "each route keeps members apart, and out of the office's work" {
     // Any publication adds to everyone's notices. notices.tests checks whose a member can read.
     :shared_reply("GET /notices"),
   ])
+}
+
+const other_tables: [Sql] = [
+  "select account::text from account order by 1",
+  "select member::text from member order by 1",
+  "select committee::text from committee order by 1",
+  "select post::text from post order by 1",
+  "select notice::text from notice order by 1",
+  "select preference::text from preference order by 1",
+]
+
+const draft_tables: [Sql] = [
+  "select draft::text from draft order by 1",
+  "select move::text from move order by 1",
+]
+
+fn rows_of(tables: [Sql]) -> List<List<List<Text?>>> { tables.map(query => test_db.rows(query)) }
+
+// Each of these works only once, so the access test can't run its queries around it.
+type Write = add_move | withdraw_move | publish
+
+fn Write.send(self, client: TestClient, draft: Int) -> Reply {
+  match self {
+    :add_move => client.post("/drafts/{draft}/moves", "\{\"moves\":[{release(ann)}]}")
+    :withdraw_move => client.delete("/drafts/{draft}/moves/1")
+    :publish => client.post("/drafts/{draft}/publish", `{"revision":1}`)
+  }
+}
+
+test "a write to a draft changes no row for those who are refused, and only its own for staff" {
+  write = each(Write.all)
+  with_chamber(() => {
+    (clerk, leaver) = (add_to_office("Clerk", "staff"), add_to_office("Leaver", "whip"))
+    expect whip().delete("/accounts/7/token").status() == 204
+    var refused: List<(TestClient, Int)> = [
+      (sign_in("Ann", ann), 403),
+      (sign_in("Di", di), 403),
+      (anonymous(), 401),
+      (leaver, 401),
+    ]
+    if write is :publish { refused.push((clerk, 403)) }
+
+    draft = draft_of([appoint(di, health)])
+    (others, drafts) = (rows_of(other_tables), rows_of(draft_tables))
+    for (client, status) in refused {
+      reply = write.send(client, draft)
+      expect reply.status() == status and not reply.contains("secret")
+      expect reply.body == write.send(client, 99).body
+      expect rows_of(other_tables) == others and rows_of(draft_tables) == drafts
+    }
+
+    // The same request works for someone who may send it.
+    expect write.send(if write is :publish { whip() } else { clerk }, draft).status() == 200
+    expect rows_of(draft_tables) != drafts
+    expect (rows_of(other_tables) == others) == (write is not :publish)
+  })
 }
 
 fn set_up_office(name: Str) -> Customer {
