@@ -6,7 +6,7 @@ import server/scenarios { Reply, TestClient, anonymous }
 import server/test_db
 import ./scenes {
   add_to_office, ann, appoint, di, draft_of, finance, health, new_member, release, send_publish,
-  sign_in, whip, with_chamber, with_rows,
+  sign_in, tax, whip, with_chamber, with_rows,
 }
 
 with scenarios
@@ -14,17 +14,24 @@ with scenarios
 // A committee is no one member's, so it's made before any of them.
 fn with_finance(scene: fn()) {
   with_rows(
-    "insert into committee (name, places, substitute_places) values ('Finance', 2, 1)",
+    """
+      insert into committee (name, parent_id, places, substitute_places)
+      values ('Finance', null, 2, 1), ('Tax', 1, 2, 1)
+      """,
     scene,
   )
 }
 
-// Gives a new member a post, a notice and a preference, and leaves a draft about them open.
+// Gives a new member two each of posts, notices and preferences, and leaves a draft about them
+// open.
 fn set_up_member(name: Str) -> Customer {
   id = new_member(name)
   member = sign_in(name, id)
-  _ = member.put("/members/{id}/preferences", "\{\"committee_ids\":[{finance}]}")
-  _ = send_publish(draft_of([appoint(id, finance)]))
+  _ = member.put("/members/{id}/preferences", "\{\"committee_ids\":[{finance},{tax}]}")
+  for committee in [finance, tax] { _ = send_publish(draft_of([appoint(id, committee)])) }
+  for list in ["/posts", "/notices"] {
+    _ = member.get("{list}?after={member.get("{list}?limit=1").text_at("next")}")
+  }
 
   draft = draft_of([release(id), appoint(id, finance, "chair")])
   move_id = whip().get("/drafts/{draft}/moves").int_at("items.0.id")

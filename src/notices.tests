@@ -1,4 +1,4 @@
-import server/scenarios
+import server/scenarios { TestClient }
 import ./scenes {
   ann, appoint, bo, cy, di, draft_of, finance, health, posts_of, remove, send_publish, sign_in,
   whip, with_chamber,
@@ -45,6 +45,56 @@ test "a member sees only their own notices, and nothing of the draft" {
     expect not own.contains("secret") and not own.contains("draft")
     expect client.get("/notices?member_id={ann}").int_at("items.size") == 0
     expect client.get("/notices?draft_id={draft}").status() == 403
+  })
+}
+
+// Follows `next` to the end, and returns each notice's id and member.
+fn read_pages(client: TestClient, query: Str, after: Str = "") -> List<(Int, Int)> {
+  page = client.get("/notices?{query}&after={after}")
+  found = List.filled_by(page.int_at("items.size"), at => {
+    (page.int_at("items.{at}.id"), page.int_at("items.{at}.member_id"))
+  })
+
+  if not page.contains(`"next"`) { return found }
+  found + read_pages(client, query, page.text_at("next"))
+}
+
+// Each of the five publications sends four notices, to Ann first and Di last.
+fn with_notices(scene: fn()) {
+  with_chamber(() => {
+    for turn in 0..5 {
+      move = if turn % 2 == 0 { appoint(di, health) } else { remove(di, health) }
+      expect send_publish(draft_of([move])).status() == 200
+    }
+
+    scene()
+  })
+}
+
+test "a member's pages hold all of their own notices, newest first, and no others" {
+  with_notices(() => {
+    own = [(18, bo), (14, bo), (10, bo), (6, bo), (2, bo)]
+    client = sign_in("Bo", bo)
+    for limit in [1, 2, 5, 100] {
+      expect read_pages(client, "limit={limit}") == own
+      expect read_pages(whip(), "limit={limit}&member_id={bo}") == own
+    }
+
+    expect read_pages(whip(), "limit=3").map(notice => notice.0)
+      == List.filled_by(20, at => 20 - at)
+    expect read_pages(whip(), "limit=3&draft_id=2") == [(8, di), (7, cy), (6, bo), (5, ann)]
+  })
+}
+
+test "someone else's cursor doesn't lead a member to their notices" {
+  with_notices(() => {
+    client = sign_in("Bo", bo)
+    for page in [sign_in("Cy", cy).get("/notices?limit=2"), whip().get("/notices?limit=6")] {
+      after = page.text_at("next")
+      expect read_pages(client, "limit=2", after) == [(14, bo), (10, bo), (6, bo), (2, bo)]
+      expect read_pages(client, "member_id={cy}", after).is_empty()
+      expect client.get("/notices?draft_id=1&after={after}").status() == 403
+    }
   })
 }
 
