@@ -1,6 +1,8 @@
 // Runs generated drafts on the server, and on a slow model that shares no code with it.
-import server/scenarios
-import ./scenes { draft_of, finance, posts_of, send_publish, tax, whip, with_chamber }
+import sql
+import server/scenarios { Reply }
+import server/test_db
+import ./scenes { draft_of, finance, posts_of, refusal_of, send_publish, tax, whip, with_chamber }
 
 with scenarios
 
@@ -54,12 +56,34 @@ fn reshuffled(before: [Seat], steps: [Step]) -> List<Seat> {
   seats
 }
 
-fn is_lawful(seats: [Seat]) -> Bool {
-  seats.all(
-    seat => can_stay(seats, seat)
-      and alike(seats, seat) <= (if seat.kind is :member { 2 } else { 1 })
-      and seats.count(other => other.who == seat.who) <= 3
-  )
+type Limit = places(Panel) | substitute_places(Panel) | workload(Who)
+type Amount = Int where 0 <= it <= 4
+data Setting { limit: Limit, amount: Amount }
+
+// It has only those that have been changed since `with_chamber`.
+type Limits = Map<Limit, Int>
+
+fn is_lawful(seats: [Seat], limits: Limits) -> Bool {
+  seats.all(seat => {
+    places = match seat.kind {
+      :member => limits.get(:places(seat.committee)) else 2
+      :substitute => limits.get(:substitute_places(seat.committee)) else 1
+      :chair => 1
+    }
+
+    can_stay(seats, seat)
+      and alike(seats, seat) <= places
+      and seats.count(other => other.who == seat.who) <= (limits.get(:workload(seat.who)) else 3)
+  })
+}
+
+// Returns false, and leaves the limits as they were, if the seats wouldn't fit.
+fn try_setting(edit limits: Limits, setting: Setting, seats: [Seat]) -> Bool {
+  var changed = copy limits
+  changed[setting.limit] = setting.amount
+  if not is_lawful(seats, changed) { return false }
+  limits = changed
+  true
 }
 
 fn differences(a: [Seat], b: [Seat]) -> List<Seat> {
@@ -98,21 +122,66 @@ fn Step.json(self) -> Text {
   }
 }
 
+fn Setting.send(self) -> Reply {
+  match @limit {
+    :places(id) => whip().patch("/committees/{id}", "\{\"places\":{@amount}}")
+    :substitute_places(id) => whip().patch("/committees/{id}", "\{\"substitute_places\":{@amount}}")
+    :workload(id) => whip().patch("/members/{id}", "\{\"workload_limit\":{@amount}}")
+  }
+}
+
+fn names_of(seats: [Seat]) -> List<Text> {
+  seats.map(seat => "{seat.who} {seat.committee} {seat.kind.name}").sorted()
+}
+
+// Reads the table itself, so that a slip in the server's own queries can't hide a row.
+fn saved_seats() -> List<Text> {
+  rows = test_db.rows("select concat_ws(' ', member_id, committee_id, kind) from post")
+  rows.map(row => copy row[0] else panic("concat_ws is never null")).sorted()
+}
+
+// Each post is at `field` in an item of that list.
+fn seats_in(reply: Reply, list: Str, field: Str = "") -> List<Text> {
+  List
+    .filled_by(reply.int_at("{list}.size"), at => {
+      path = "{list}.{at}{field}"
+      "{reply.int_at("{path}.member_id")} {reply.int_at("{path}.committee_id")} {reply.text_at("{path}.kind")}"
+    })
+    .sorted()
+}
+
+fn check_notices(draft: Int, before: [Seat], after: [Seat]) {
+  for who in 2..=5 {
+    reply = whip().get("/notices?draft_id={draft}&member_id={who}")
+    expect seats_in(reply, "items.0.gained")
+      == names_of(after.filter(seat => seat.who == who and not before.has(seat)))
+    expect seats_in(reply, "items.0.lost", ".post")
+      == names_of(before.filter(seat => seat.who == who and not after.has(seat)))
+  }
+}
+
+// The drafts are all staged first. Then each is tried in turn, after the setting in that position.
 test "competing drafts are published, refused and overtaken as in a plain model" (
   given: Proposals,
+  settings: List<Setting>,
 ) {
   set_time_limit(5m)
   with_chamber(() => {
     proposals = given.map(steps => without_repeats(steps))
     ids = proposals.map(steps => draft_of(steps.map(step => step.json())))
-    var seats = copy first_seats, overtaken = Set<Int>(), published = 0
+    var seats = copy first_seats, overtaken = Set<Int>(), published = 0, limits = Limits()
     for at, steps in proposals {
+      if settings.get(at) is some(setting) {
+        expect setting.send().status()
+          == if try_setting(edit limits, setting, seats) { 204 } else { 409 }
+      }
+
       after = reshuffled(seats, steps)
       changed = differences(seats, after)
       reply = send_publish(ids[at])
       if overtaken.has(at) {
         expect reply.text_at("code") == "overtaken"
-      } else if not is_lawful(after)
+      } else if not is_lawful(after, limits)
           or steps.any(step => step is :remove(seat) and not seats.has(seat)) {
         expect reply.text_at("code") == "has_problems"
       } else if changed.is_empty() {
@@ -123,9 +192,12 @@ test "competing drafts are published, refused and overtaken as in a plain model"
           if is_in_conflict(seats, changed, rival) { overtaken.add(other) }
         }
 
+        check_notices(ids[at], seats, after)
         seats = after
         published += 1
       }
+
+      expect saved_seats() == names_of(seats)
     }
 
     for who in 2..=5 {
@@ -136,5 +208,57 @@ test "competing drafts are published, refused and overtaken as in a plain model"
     }
 
     expect whip().get("/notices").int_at("items.size") == published * 4
+  })
+}
+
+// ## Writes that go round the server
+
+type Write = insert(Seat) | delete(Seat) | update(Seat, Seat) | set(Setting)
+
+fn Write.statement(self) -> sql.Statement {
+  match self {
+    :insert(seat) => "insert into post values ({seat.committee}, {seat.who}, {seat.kind.name})"
+    :delete(seat) => "delete from post where (committee_id, member_id, kind) = ({seat.committee}, {seat.who}, {seat.kind.name})"
+    :update(from, to) => """
+      update post set committee_id = {to.committee}, member_id = {to.who}, kind = {to.kind.name}
+      where (committee_id, member_id, kind) = ({from.committee}, {from.who}, {from.kind.name})
+      """
+    :set(Setting { limit, amount }) => match limit {
+      :places(id) => "update committee set places = {amount} where id = {id}"
+      :substitute_places(id) => "update committee set substitute_places = {amount} where id = {id}"
+      :workload(id) => "update member set workload_limit = {amount} where id = {id}"
+    }
+  }
+}
+
+// Sends it to the database, and to the model, where it takes effect only if the result is lawful.
+fn try_write(write: Write, edit seats: List<Seat>, edit limits: Limits) {
+  after = match write {
+    :insert(seat) => seats + [seat]
+    :delete(seat) => seats.filter(held => held != seat)
+    :update(from, to) => seats.map(held => if held == from { to } else { held })
+    :set(_) => copy seats
+  }
+
+  is_accepted = if write is :set(setting) {
+    try_setting(edit limits, setting, seats)
+  } else {
+    Set.of(after).size == after.size and is_lawful(after, limits)
+  }
+
+  expect (refusal_of(write.statement()) == "accepted") == is_accepted
+  if is_accepted { seats = after }
+  expect saved_seats() == names_of(seats)
+}
+
+type Writes = List<Write> where 10 <= it.size <= 40
+
+test "the database accepts a write to a post or a limit exactly when the rules still hold" (
+  writes: Writes,
+) {
+  set_time_limit(5m)
+  with_chamber(() => {
+    var seats = copy first_seats, limits = Limits()
+    for write in writes { try_write(write, edit seats, edit limits) }
   })
 }
