@@ -21,8 +21,8 @@ import ./preferences
 import ./publishing
 import ./reviews
 
-// Only a publication changes a post, sends a notice or closes a draft, so its claims cover every
-// route.
+// Only a publication changes a post or sends a notice, or calls the functions that close a draft.
+// So no other route goes round its claims.
 claim never uses access.editable_posts except [publishing.save]
 claim never uses access.notices_to_send except [notices.send_all]
 claim never uses publishing.save except [publishing.publish]

@@ -131,6 +131,8 @@ fn mark_overtaken(whip: Whip, edit tx: Tx, published_id: Int, plan: Plan) -> Lis
     drafts.close_as_overtaken(ids: result, by: published_id) called
   }
 
+  claim drafts.close_as_overtaken.calls.size <= 1
+
   open = drafts.open_ids(whip.staff, edit tx)
   var overtaken = List<Int>()
   for done, id in open {

@@ -197,6 +197,7 @@ spec fn are_candidates(
 ) -> Bool {
   opaque
   is_in_order(candidates)
+    and candidates.size == wishes.count(wish => is_eligible(plan, moves, wished_post(wish, kind)))
     and (every candidate in candidates {
       any wish in wishes {
         is_eligible(plan, moves, wished_post(wish, kind)) and stands_for(candidate, plan, wish)
