@@ -39,7 +39,6 @@ proof fn count_when_taken_up(
     <= was.count(test) + Int(test(post))
 
   if post.kind == :member and was.has(substitute) {
-    distinct_push(now.keys(), substitute, each => each)
     count_of_subset(now.keys() + [substitute], was.keys() + [post], test)
   } else {
     count_of_subset(now.keys(), was.keys() + [post], test)
@@ -93,6 +92,7 @@ proof fn takes_it_up(plan: Plan, moves: Moves, more: Moves, now: Arrangement, po
     more.lead_to(plan.chamber, plan.before, now)
   claim is_taken_up(plan.after, now, post)
 
+  // A chair is only offered if the committee has none, so it replaces nobody.
   prove if post.kind == :chair {
     every held in plan.after { not replaces(post, held) }
   }
