@@ -21,6 +21,8 @@
    moves.
 6. A draft that a conflicting one has overtaken is never published.
 7. Members learn nothing of a draft until it's published, and then only its result.
+8. A member reads only their own notices, and each reason in them is true.
+9. A suggested member could take the post.
 
 ## Other rules
 - A draft has at most one move about each post. To change your mind, withdraw the first.

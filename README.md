@@ -74,23 +74,56 @@ Every call has a bearer token. The whip may do all that staff may, and staff all
   open drafts, and 10,000 moves in each. With all of those reached, publishing takes about 5 seconds.
 
 ## What's proved and what's tested
-These are proved, for any chamber, arrangement and moves. Loading those from the database, and the
-SQL that saves the result, are only tested.
-- A draft is only published if its final arrangement fits every committee's places and every workload
-  limit, every chair sits on their committee, and everyone on a subcommittee sits on its parent. A
-  review finds no problems exactly when that's so, nobody substitutes where they're a member, and each
-  post that's removed is held. The details of each problem are only tested.
-- Every appointment takes effect, and nobody gains any other post. A post is lost only if a move asks
-  for that or keeping it would break a rule. No automatic removal is missed: a post can only be
-  left without the place that it needs if one of the draft's own appointments is.
-- Posts are only saved for a draft that was read as open, at the revision that the whip named.
-- A draft counts as overtaken exactly when a publication changes a post of a member or a committee
-  that it touches. One that doesn't would still give and end the same posts. Marking them is only tested.
-- One notice is made for each member, with all of their own changes and nobody else's. Its wording,
+### Proved
+These hold for any chamber, arrangement and moves. A proof sees which values are handed to the
+database, but not what a statement does. So each one stops at the SQL that loads and saves, which is
+only tested.
+- **Limits.** A draft is only published if its final arrangement fits every committee's places and
+  every workload limit, every chair sits on their committee, and everyone on a subcommittee sits on its
+  parent. A review finds no problems exactly when that's so, nobody substitutes where they're a member,
+  and each post that's removed is held. The details of each problem are only tested.
+- **Moves.** Every appointment takes effect, and nobody gains any other post. A post is lost only if a
+  move asks for that or keeping it would break a rule. If the published arrangement kept the rules, no
+  automatic removal is missed: a post can only be left without the place that it needs if one of the
+  draft's own appointments is.
+- **Reasons.** Each lost post has the right `reason`, and the final arrangement bears it out. After
+  `chair_replaced`, for instance, someone else really has the chair.
+- **Publishing.** Posts are only saved for a draft that was read as open, at the revision that the whip
+  named. They're worked out from that draft's moves and from the limits and posts that the same
+  transaction read, and the posts to delete and insert lead to just the arrangement that was judged. A
+  publication only succeeds if it also closes its draft, sends its notices and marks its rivals. No
+  other route changes a post or sends a notice.
+- **Revisions.** No route changes a draft's moves unless the same transaction has created that draft,
+  or has found it open and run the statement that raises its revision.
+- **Conflicts.** A publication compares itself with every draft that it reads as open. It marks one as
+  overtaken exactly when it changes a post of a member or a committee that the draft touches. One that
+  isn't marked would still give and end the same posts.
+- **Notices.** One is made for each member, with all of their own changes and nobody else's. Its wording,
   and who can read it, are only tested.
+- **Suggestions.** The vacancies are just the places that a draft leaves open. Their candidates are just
+  the members who listed the committee, have the places that the post needs and room in their workload,
+  don't hold it, and aren't turned away by the draft. They come keenest and then least busy first.
+  Appointing any one of them gives them the post, and ends no other, except that a substitute who is made
+  a member gives that place up. A draft that had no problems still has none. For one that has problems,
+  it's only tested that this adds no more.
+- **Routes.** Apart from the health check, those that list members, committees, posts and notices, and
+  the two for preferences, every route asks for an account of the office's. Signing in is only tested.
 
-The database checks places, workloads, chairs and subcommittees again at every commit, which also
-covers a limit that's lowered. It refuses to reopen a draft that's published or overtaken.
+### Checked by the database at each commit
+These aren't proved of the saved rows. The database refuses a commit that would break one, whichever
+route or program sends it, and tests send it such writes directly.
+- Places, workloads, chairs and subcommittees. This is all that stops a limit from being lowered past
+  what's published.
+- A subcommittee has none of its own, which the proof about automatic removals takes for granted.
+- A draft becomes published only with a notice for each member, and a notice is only added for a
+  published draft.
+- Only a published draft overtakes another, and a draft that's published or overtaken is never reopened.
 
-These are only tested: the suggestions, the roles, that members can't see drafts, and that a
-publication is whole and happens once despite crashes and races.
+### Only tested
+- **The SQL.** Generated drafts and changes to limits run on the server and on a plain model, and the
+  saved posts and the notices are compared after each.
+- **That members can't see drafts.** Scenes run with and without a secret draft that's staged, copied,
+  reviewed, changed, discarded, refused or overtaken, and members have to get the same replies. Nothing
+  checks how long a reply takes.
+- **Roles,** and that each page of a member's notices has only their own.
+- **That a publication is whole and happens once,** despite crashes and races.
