@@ -93,8 +93,8 @@ only tested.
   transaction read, and the posts to delete and insert lead to just the arrangement that was judged. A
   publication only succeeds if it also closes its draft, sends its notices and marks its rivals. No
   other route changes a post or sends a notice.
-- **Revisions.** No route changes a draft's moves unless the same transaction has created that draft,
-  or has found it open and run the statement that raises its revision.
+- **Revisions.** No route adds or withdraws a draft's moves unless the same transaction has created that
+  draft, or has found it open and called the function that raises its revision.
 - **Conflicts.** A publication compares itself with every draft that it reads as open. It marks one as
   overtaken exactly when it changes a post of a member or a committee that the draft touches. One that
   isn't marked would still give and end the same posts.
