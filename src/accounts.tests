@@ -1,4 +1,5 @@
-import server/scenarios { anonymous }
+import tasks
+import server/scenarios { anonymous, wait }
 import ./scenes { add_to_office, sign_in, whip, with_server }
 
 with scenarios
@@ -34,5 +35,19 @@ test "a token stops working once it's replaced or revoked" {
     expect whip().delete("/accounts/2/token").status() == 204
     expect second.get("/accounts").status() == 401
     expect whip().post("/accounts/9/token", "").status() == 404
+  })
+}
+
+test "a whip who is being dismissed can't give themselves a new token" {
+  with_server(() => {
+    wyn = add_to_office("Wyn", "whip")
+    (renewed, revoked) = tasks.all(
+      () => wyn.with_slow_body(400ms).post("/accounts/2/token", "\{}").status(),
+      () => {
+        wait(100ms)
+        whip().delete("/accounts/2/token").status()
+      },
+    )
+    expect (renewed, revoked) == (401, 204)
   })
 }
