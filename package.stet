@@ -15,4 +15,7 @@ limits src/main.stet
   only src/preferences may use src/access.preferences_of
   only src/accounts may use src/access.accounts
 
+  // The library's own callers don't look at a token again once a request has begun.
+  nobody may use http.SignedIn.admit, http.Staff.admit, http.MaybeStaff.admit
+
   nobody may use db.unchecked

@@ -1,5 +1,5 @@
 import tasks
-import server/scenarios { anonymous, wait }
+import server/scenarios { anonymous, fill_in_path, served_routes, wait }
 import ./scenes { add_to_office, sign_in, whip, with_server }
 
 with scenarios
@@ -49,5 +49,32 @@ test "a whip who is being dismissed can't give themselves a new token" {
       },
     )
     expect (renewed, revoked) == (401, 204)
+  })
+}
+
+type Ending = revoked | replaced
+
+// The caller is checked before the inputs are read, so one body does for every route.
+test "no route serves a caller whose token ended while their request was arriving" {
+  ending = each(Ending.all)
+  with_server(() => {
+    _ = add_to_office("Wyn", "whip")
+    var served = List<Text>()
+    for (method, pattern) in served_routes().filter(route => route.1 != "/healthz") {
+      wyn = sign_in("Wyn", 2).with_slow_body(400ms)
+      (reply, _) = tasks.all(
+        () => wyn.call(method, fill_in_path(pattern, ["2"])[0], "\{}"),
+        () => {
+          wait(100ms)
+          match ending {
+            :revoked => expect whip().delete("/accounts/2/token").status() == 204
+            :replaced => expect whip().post("/accounts/2/token", "").status() == 201
+          }
+        },
+      )
+      if reply.status() != 401 { served.push("{method} {pattern}") }
+    }
+
+    expect served == []
   })
 }
