@@ -23,6 +23,8 @@
 7. Members learn nothing of a draft until it's published, and then only its result.
 8. A member reads only their own notices, and each reason in them is true.
 9. A suggested member could take the post.
+10. A token that's been revoked or replaced starts no more work, even for a request that had begun
+    to arrive.
 
 ## Other rules
 - A draft has at most one move about each post. To change your mind, withdraw the first.
@@ -46,4 +48,5 @@
   `chair_replaced` or `made_member`, `left_committee`.
 - Notices are numbered without gaps, so a member can't count the publications that were rolled back.
 - A notice's `text` uses the committees' names as they are when it's read.
+- Work that's already running when its token is revoked may finish, as though it had come first.
 - The token in `ADMIN_TOKEN` can't be revoked through the API. Change the setting.

@@ -126,4 +126,5 @@ route or program sends it, and tests send it such writes directly.
   reviewed, changed, discarded, refused or overtaken, and members have to get the same replies. Nothing
   checks how long a reply takes.
 - **Roles,** and that each page of a member's notices has only their own.
+- **That a token stops working,** on every route, even if it's revoked while a request is arriving.
 - **That a publication is whole and happens once,** despite crashes and races.

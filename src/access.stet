@@ -6,7 +6,8 @@ import json { Json }
 import keys
 import sql { Row }
 import server/auth
-import server/http { MaybeStaff, Staff }
+import server/db { Tx }
+import server/http
 import server/tables
 import server/verbs
 
@@ -17,41 +18,76 @@ pub type Role = member | staff | whip
 pub Role is Json
 pub Role is Row
 
-// The whip may do all that staff may, and also publishes drafts and manages accounts.
-pub check Whip { pub staff: Staff<Text> }
+// Whose token a request came with. The admin's isn't stored, so it has no hash.
+pub type Bearer { id: Int, token_hash: [u8; 32]? }
 
-pub Whip is verbs.Caller<Text> {
-  checks = ["whip"]
-  role = Int(Role.whip)
-  fn admit(take by: Staff<Text>, _given: (), edit _tx: verbs.NoDatabase) -> Whip {
-    Whip { staff: by }
+// A handler takes one of the next three. A token can end while its request is arriving or waiting,
+// so each looks at it again, in the handler's own transaction if it has one.
+
+// Anyone who has an account.
+pub check User { id: Int, pub staff: Staff? }
+
+pub User is verbs.Caller<Bearer> {
+  checks = ["token"]
+  fn admit(take by: http.MaybeStaff<Bearer>, _given: (), edit tx: Tx) -> User {
+    id = confirm_token(edit tx, by.caller.id)
+    User { id, staff: if by.staff is none { none } else { Staff { id } } }
   }
 }
 
+// Anyone in the office.
+pub check Staff { pub id: Int }
+
+pub Staff is verbs.Caller<Bearer> {
+  checks = ["token"]
+  fn admit(take by: http.Staff<Bearer>, _given: (), edit tx: Tx) -> Staff {
+    Staff { id: confirm_token(edit tx, by.id) }
+  }
+}
+
+// The whip may do all that staff may, and also publishes drafts and manages accounts.
+pub check Whip { pub staff: Staff }
+
+pub Whip is verbs.Caller<Bearer> {
+  checks = ["token", "whip"]
+  role = Int(Role.whip)
+  fn admit(take by: http.Staff<Bearer>, _given: (), edit tx: Tx) -> Whip {
+    Whip { staff: Staff { id: confirm_token(edit tx, by.id) } }
+  }
+}
+
+// Returns the account's id, or fails if the token is no longer that account's.
+fn confirm_token(edit tx: Tx, bearer: Bearer) -> Int {
+  hash = bearer.token_hash else return bearer.id
+  tx.one<Int>("select id from {Accounts.rows()} where id = {bearer.id} and token_hash = {hash}")
+    else fail error.new(401, code: "token_revoked")
+}
+
 // The first migration adds this account, which is a whip's.
-const admin_id: Str = "1"
+const admin_id = 1
 
 data TokenOwner is Row { id: Int, role: Role }
 
 // The admin's token is a setting. Every other is stored, as its hash.
-pub fn sign_in(request: http.SignInRequest, admin_token: keys.Key) -> auth.SignIn<Text> {
+pub fn sign_in(request: http.SignInRequest, admin_token: keys.Key) -> auth.SignIn<Bearer> {
   proof = auth.verify_key("ADMIN_TOKEN", request.bearer(), admin_token) catch e {
     return auth.key_unavailable(e)
   }
 
   if proof is not none {
-    return auth.by_proof_lookup(proof, _ => :found(copy admin_id, Int(Role.whip)))
+    admin = Bearer { id: admin_id, token_hash: none }
+    return auth.by_proof_lookup_with_id(proof, _ => :found(admin, Int(Role.whip)), account_of)
   }
 
-  auth.by_hash(request.bearer(), hash => {
-    owner = Accounts.whole().find_by_token<TokenOwner>("token_hash", hash) else return :unknown
-    :found("{owner.id}", Int(owner.role))
-  })
+  auth.by_hash_with_id(request.bearer(), find_bearer, account_of)
 }
 
-pub fn account_id(caller_id: Str) -> Int {
-  caller_id.to_int() else panic("sign_in names each caller by their account's id")
+fn find_bearer(take hash: [u8; 32]) -> auth.LookupResult<Bearer> {
+  owner = Accounts.whole().find_by_token<TokenOwner>("token_hash", hash) else return :unknown
+  :found(Bearer { id: owner.id, token_hash: hash }, Int(owner.role))
 }
+
+fn account_of(bearer: Bearer) -> Text { "{bearer.id}" }
 
 // ## Tables
 
@@ -67,7 +103,7 @@ Accounts is tables.Shared {
 pub fn accounts(_: Whip) -> AllRows<Accounts> { Accounts.rows() }
 
 // Staff enter members, but can't make or change an account of the office's.
-pub fn member_accounts(_: Staff<Text>) -> AllRows<Accounts> {
+pub fn member_accounts(_: Staff) -> AllRows<Accounts> {
   Accounts.rows().restrict_to("role = 'member'")
 }
 
@@ -85,7 +121,7 @@ Members is tables.Shared {
 }
 
 pub fn members() -> sql.Rows<Members> { Members.rows().read_only() }
-pub fn editable_members(_: Staff<Text>) -> AllRows<Members> { Members.rows() }
+pub fn editable_members(_: Staff) -> AllRows<Members> { Members.rows() }
 
 pub type Committees {}
 
@@ -95,7 +131,7 @@ Committees is tables.Shared {
 }
 
 pub fn committees() -> sql.Rows<Committees> { Committees.rows().read_only() }
-pub fn editable_committees(_: Staff<Text>) -> AllRows<Committees> { Committees.rows() }
+pub fn editable_committees(_: Staff) -> AllRows<Committees> { Committees.rows() }
 
 pub type Posts {}
 Posts is tables.Shared { name = "post" }
@@ -110,7 +146,7 @@ Drafts is tables.Shared {
   fixed = ["author_id"]
 }
 
-pub fn drafts(_: Staff<Text>) -> AllRows<Drafts> { Drafts.rows() }
+pub fn drafts(_: Staff) -> AllRows<Drafts> { Drafts.rows() }
 
 pub type Moves {}
 
@@ -119,9 +155,9 @@ Moves is tables.Shared {
   fixed = ["draft_id"]
 }
 
-pub fn moves(_: Staff<Text>) -> sql.Rows<Moves> { Moves.rows().read_only() }
+pub fn moves(_: Staff) -> sql.Rows<Moves> { Moves.rows().read_only() }
 
-pub fn editable_moves(_: Staff<Text>, draft_id: Int) -> AllRows<Moves> {
+pub fn editable_moves(_: Staff, draft_id: Int) -> AllRows<Moves> {
   Moves.rows().restrict_to("draft_id = {draft_id}")
 }
 
@@ -131,18 +167,18 @@ Notices is tables.Shared { name = "notice" }
 pub fn notices_to_send(_: Whip) -> AllRows<Notices> { Notices.rows() }
 
 // The office sees everyone's notices, and a member only their own.
-pub fn visible_notices(user: MaybeStaff<Text>) -> sql.Rows<Notices> {
+pub fn visible_notices(user: User) -> sql.Rows<Notices> {
   if user.staff is not none { return Notices.rows().read_only() }
-  Notices.rows().where("member_id = {account_id(user.caller.id)}").read_only()
+  Notices.rows().where("member_id = {user.id}").read_only()
 }
 
 pub type Preferences {}
 Preferences is tables.Shared { name = "preference" }
 
 // The office may enter a member's preferences for them.
-pub fn preferences_of(user: MaybeStaff<Text>, member_id: Int) -> AllRows<Preferences> {
-  if user.staff is none and account_id(user.caller.id) != member_id { fail error.forbidden() }
+pub fn preferences_of(user: User, member_id: Int) -> AllRows<Preferences> {
+  if user.staff is none and user.id != member_id { fail error.forbidden() }
   Preferences.rows().restrict_to("member_id = {member_id}")
 }
 
-pub fn all_preferences(_: Staff<Text>) -> sql.Rows<Preferences> { Preferences.rows().read_only() }
+pub fn all_preferences(_: Staff) -> sql.Rows<Preferences> { Preferences.rows().read_only() }

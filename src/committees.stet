@@ -2,14 +2,14 @@
 import error
 import json { Json }
 import server/db { Page, Tx }
-import server/http { Created, SignedIn, Staff }
+import server/http { Created }
 import server/row
 import server/verbs { Verbs }
-import ./access
+import ./access { Bearer, Staff, User }
 import ./accounts { Added, Name, Paging }
 import ./chamber { Committee, CommitteeId, Places }
 
-pub fn add_routes(edit router: http.Router<Text>) {
+pub fn add_routes(edit router: http.Router<Bearer>) {
   router.read("GET /committees", list_committees)
   router.change("POST /committees", add_committee)
   router.change("PATCH /committees/:id", change_committee)
@@ -17,7 +17,7 @@ pub fn add_routes(edit router: http.Router<Text>) {
 
 const max_committees = 500
 
-fn list_committees(_: SignedIn<Text>, paging: Paging) -> Page<Committee> {
+fn list_committees(_: User, paging: Paging) -> Page<Committee> {
   db.page<Committee>(access.committees(), "id", paging.page())
 }
 
@@ -28,7 +28,7 @@ data NewCommittee is Json {
   substitute_places: Places = 0,
 }
 
-fn add_committee(staff: Staff<Text>, edit tx: Tx, new: NewCommittee) -> Created<Added> {
+fn add_committee(staff: Staff, edit tx: Tx, new: NewCommittee) -> Created<Added> {
   if new.parent_id is some(parent_id) {
     parent = tx.find<Committee>(access.committees(), parent_id)
       else fail error.bad_request("The parent isn't a committee.", code: "unknown_committee")
@@ -53,7 +53,7 @@ fn add_committee(staff: Staff<Text>, edit tx: Tx, new: NewCommittee) -> Created<
 data CommitteeChanges { name: Name?, places: Places?, substitute_places: Places? }
 CommitteeChanges is Json { null_is_none = false }
 
-fn change_committee(staff: Staff<Text>, edit tx: Tx, id: Int, changes: CommitteeChanges) {
+fn change_committee(staff: Staff, edit tx: Tx, id: Int, changes: CommitteeChanges) {
   tx.must_change("""
     update {access.editable_committees(staff)} set
       name = coalesce({changes.name}, name),

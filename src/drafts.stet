@@ -3,13 +3,13 @@ import error
 import json { Json }
 import sql { Row }
 import server/db { Page, Tx }
-import server/http { Created, Staff }
+import server/http { Created }
 import server/row
 import server/verbs { Verbs }
-import ./access { Whip }
+import ./access { Bearer, Staff, Whip }
 import ./accounts { Added, Name, Paging }
 
-pub fn add_routes(edit router: http.Router<Text>) {
+pub fn add_routes(edit router: http.Router<Bearer>) {
   router.read("GET /drafts", list_drafts)
   router.change("POST /drafts", add_draft)
   router.read("GET /drafts/:id", show_draft)
@@ -36,20 +36,20 @@ pub data Draft is Json, Row {
 
 data Filter is http.Query { status: Status? = none }
 
-fn list_drafts(staff: Staff<Text>, filter: Filter, paging: Paging) -> Page<Draft> {
+fn list_drafts(staff: Staff, filter: Filter, paging: Paging) -> Page<Draft> {
   var rows = access.drafts(staff)
   if filter.status is some(status) { rows = rows.where("status = {status}") }
   db.page<Draft>(rows, "id desc", paging.page())
 }
 
-fn show_draft(staff: Staff<Text>, id: Int) -> Draft {
+fn show_draft(staff: Staff, id: Int) -> Draft {
   error.found(db.find<Draft>(access.drafts(staff), id))
 }
 
 // `copy_of` starts it with another draft's moves, which is how an overtaken one is tried again.
 data NewDraft is Json { title: Name, copy_of: Int? }
 
-fn add_draft(staff: Staff<Text>, edit tx: Tx, new: NewDraft) -> Created<Added> {
+fn add_draft(staff: Staff, edit tx: Tx, new: NewDraft) -> Created<Added> {
   drafts = access.drafts(staff)
   open = row.required(tx.one<Int>("select count(*) from {drafts} where status = 'open'"))
   if open >= max_open_drafts {
@@ -73,14 +73,14 @@ fn add_draft(staff: Staff<Text>, edit tx: Tx, new: NewDraft) -> Created<Added> {
   Created(added)
 }
 
-fn insert_empty(staff: Staff<Text>, edit tx: Tx, title: Name) -> Added {
+fn insert_empty(staff: Staff, edit tx: Tx, title: Name) -> Added {
   row.required(tx.execute_one<Added>("""
     insert into {access.drafts(staff)} (title, author_id)
-    values ({title}, {access.account_id(staff.id)}) returning id
+    values ({title}, {staff.id}) returning id
     """))
 }
 
-fn discard_draft(staff: Staff<Text>, edit tx: Tx, id: Int) {
+fn discard_draft(staff: Staff, edit tx: Tx, id: Int) {
   draft = error.found(tx.find<Draft>(access.drafts(staff), id))
   if draft.status is :published {
     fail error.conflict("A published draft is kept as a record.", code: "published")
@@ -90,7 +90,7 @@ fn discard_draft(staff: Staff<Text>, edit tx: Tx, id: Int) {
 }
 
 // Fails unless the draft can still be changed and published.
-pub fn find_open(staff: Staff<Text>, edit tx: Tx, id: Int) -> Draft {
+pub fn find_open(staff: Staff, edit tx: Tx, id: Int) -> Draft {
   claim if succeeds { result.status == :open }
 
   draft = error.found(tx.find<Draft>(access.drafts(staff), id))
@@ -101,7 +101,7 @@ pub fn find_open(staff: Staff<Text>, edit tx: Tx, id: Int) -> Draft {
   }
 }
 
-pub fn open_ids(staff: Staff<Text>, edit tx: Tx) -> List<Int> {
+pub fn open_ids(staff: Staff, edit tx: Tx) -> List<Int> {
   tx.all<Int>("select id from {access.drafts(staff)} where status = 'open' order by id")
 }
 

@@ -8,7 +8,7 @@ import system
 import server/config
 import server/db { Db, Tx }
 import server/http
-import ./access { Role }
+import ./access { Bearer, Role }
 import ./accounts
 import ./committees
 import ./database
@@ -49,7 +49,7 @@ spec fn is_for_members(route: Str) -> Bool {
     or route == "PUT /members/:id/preferences"
 }
 
-fn add_routes(edit router: http.Router<Text>) {
+fn add_routes(edit router: http.Router<Bearer>) {
   claim before http.Router.adds(_, route, _) { route.entry is :staff or is_for_members(route.text) }
 
   accounts.add_routes(edit router)

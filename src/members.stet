@@ -3,14 +3,14 @@ import error
 import json { Json }
 import sql { Row }
 import server/db { Page, Tx }
-import server/http { Created, SignedIn, Staff }
+import server/http { Created }
 import server/row
 import server/verbs { Verbs }
-import ./access
+import ./access { Bearer, Staff, User }
 import ./accounts { Added, Name, Paging }
 import ./chamber { MemberId, WorkloadLimit }
 
-pub fn add_routes(edit router: http.Router<Text>) {
+pub fn add_routes(edit router: http.Router<Bearer>) {
   router.read("GET /members", list_members)
   router.change("POST /members", add_member)
   router.change("PATCH /members/:id", change_member)
@@ -20,7 +20,7 @@ const max_members = 2_000
 
 data Member is Json, Row { id: MemberId, name: Text, workload_limit: Int }
 
-fn list_members(_: SignedIn<Text>, paging: Paging) -> Page<Member> {
+fn list_members(_: User, paging: Paging) -> Page<Member> {
   rows: sql.Rows<Member> = """
     select id, name, workload_limit from {access.members()} join {access.member_names()} using (id)
     """
@@ -29,7 +29,7 @@ fn list_members(_: SignedIn<Text>, paging: Paging) -> Page<Member> {
 
 data NewMember is Json { name: Name, workload_limit: WorkloadLimit }
 
-fn add_member(staff: Staff<Text>, edit tx: Tx, new: NewMember) -> Created<Added> {
+fn add_member(staff: Staff, edit tx: Tx, new: NewMember) -> Created<Added> {
   if row.required(tx.one<Int>("select count(*) from {access.members()}")) >= max_members {
     fail error.conflict("The chamber has as many members as it can.", code: "too_many_members")
   }
@@ -48,7 +48,7 @@ fn add_member(staff: Staff<Text>, edit tx: Tx, new: NewMember) -> Created<Added>
 data MemberChanges { name: Name?, workload_limit: WorkloadLimit? }
 MemberChanges is Json { null_is_none = false }
 
-fn change_member(staff: Staff<Text>, edit tx: Tx, id: Int, changes: MemberChanges) {
+fn change_member(staff: Staff, edit tx: Tx, id: Int, changes: MemberChanges) {
   tx.must_change("""
     update {access.member_accounts(staff)} set name = coalesce({changes.name}, name) where id = {id}
     """)

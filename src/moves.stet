@@ -4,17 +4,17 @@ import error
 import json { Json }
 import sql { Row }
 import server/db { Page, Tx }
-import server/http { Staff }
+import server/http
 import server/row
 import server/verbs { Verbs }
-import ./access
+import ./access { Bearer, Staff }
 import ./accounts { Paging }
 import ./chamber { CommitteeId, Kind, MemberId, Post }
 import ./committees
 import ./drafts { Draft }
 import ./reshuffle { Moves }
 
-pub fn add_routes(edit router: http.Router<Text>) {
+pub fn add_routes(edit router: http.Router<Bearer>) {
   router.query("GET /drafts/:id/moves", list_moves)
   router.change("DELETE /drafts/:id/moves/:move_id", withdraw_move)
   router.with(http.Options { max_body: 2_000_000 }, group => {
@@ -72,7 +72,7 @@ data ListedMove is Json, Row {
   kind: Kind?,
 }
 
-fn list_moves(staff: Staff<Text>, edit tx: Tx, id: Int, paging: Paging) -> Page<ListedMove> {
+fn list_moves(staff: Staff, edit tx: Tx, id: Int, paging: Paging) -> Page<ListedMove> {
   draft = error.found(tx.find<Draft>(access.drafts(staff), id))
   tx.page<ListedMove>(access.moves(staff).where("draft_id = {draft.id}"), "id", paging.page())
 }
@@ -82,7 +82,7 @@ data NewMoves is Json { moves: Batch }
 data NewRow is Row { draft_id: Int, move: MoveRow }
 data Revised is Json, Row { revision: Int }
 
-fn add_moves(staff: Staff<Text>, edit tx: Tx, id: Int, new: NewMoves) -> Revised {
+fn add_moves(staff: Staff, edit tx: Tx, id: Int, new: NewMoves) -> Revised {
   revised = revise(staff, edit tx, id)
   rows = new.moves.map(move => NewRow { draft_id: id, move: move.to_row() })
 
@@ -106,13 +106,13 @@ fn add_moves(staff: Staff<Text>, edit tx: Tx, id: Int, new: NewMoves) -> Revised
   revised
 }
 
-fn withdraw_move(staff: Staff<Text>, edit tx: Tx, id: Int, move_id: Int) -> Revised {
+fn withdraw_move(staff: Staff, edit tx: Tx, id: Int, move_id: Int) -> Revised {
   revised = revise(staff, edit tx, id)
   tx.must_change("delete from {access.editable_moves(staff, id)} where id = {move_id}")
   revised
 }
 
-fn revise(staff: Staff<Text>, edit tx: Tx, id: Int) -> Revised {
+fn revise(staff: Staff, edit tx: Tx, id: Int) -> Revised {
   claim if succeeds { drafts.find_open(id: id) returned _ }
 
   draft = drafts.find_open(staff, edit tx, id)
@@ -122,7 +122,7 @@ fn revise(staff: Staff<Text>, edit tx: Tx, id: Int) -> Revised {
     """))
 }
 
-pub fn load(staff: Staff<Text>, edit tx: Tx, draft_id: Int) -> Moves {
+pub fn load(staff: Staff, edit tx: Tx, draft_id: Int) -> Moves {
   rows = tx.all<MoveRow>("""
     select action, member_id, committee_id, kind from {access.moves(staff)}
     where draft_id = {draft_id} order by id

@@ -3,16 +3,16 @@ import error
 import json { Json }
 import sql { Row }
 import server/db { Page, Tx }
-import server/http { MaybeStaff }
+import server/http
 import server/verbs { Verbs }
-import ./access { Whip }
+import ./access { Bearer, User, Whip }
 import ./accounts { Paging }
 import ./chamber { Chamber, CommitteeId, MemberId, Post }
 import ./plans { Plan }
 import ./posts
 import ./reshuffle { Changes, Loss }
 
-pub fn add_routes(edit router: http.Router<Text>) { router.query("GET /notices", list_notices) }
+pub fn add_routes(edit router: http.Router<Bearer>) { router.query("GET /notices", list_notices) }
 
 // ## Sending
 
@@ -72,12 +72,7 @@ data Notice is Json {
 
 data Filter is http.Query { member_id: Int? = none, draft_id: Int? = none }
 
-fn list_notices(
-  user: MaybeStaff<Text>,
-  edit tx: Tx,
-  filter: Filter,
-  paging: Paging,
-) -> Page<Notice> {
+fn list_notices(user: User, edit tx: Tx, filter: Filter, paging: Paging) -> Page<Notice> {
   var rows = access.visible_notices(user)
   if filter.member_id is some(id) { rows = rows.where("member_id = {id}") }
   if filter.draft_id is some(id) {

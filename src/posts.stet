@@ -1,17 +1,17 @@
 // The published arrangement, which everyone may read.
 import sql { Row }
 import server/db { Page, Tx }
-import server/http { SignedIn }
+import server/http
 import server/verbs { Verbs }
-import ./access
+import ./access { Bearer, User }
 import ./accounts { Paging }
 import ./chamber { Arrangement, Chamber, Committee, MemberId, Post, WorkloadLimit }
 
-pub fn add_routes(edit router: http.Router<Text>) { router.read("GET /posts", list_posts) }
+pub fn add_routes(edit router: http.Router<Bearer>) { router.read("GET /posts", list_posts) }
 
 data Filter is http.Query { committee_id: Int? = none, member_id: Int? = none }
 
-fn list_posts(_: SignedIn<Text>, filter: Filter, paging: Paging) -> Page<Post> {
+fn list_posts(_: User, filter: Filter, paging: Paging) -> Page<Post> {
   var rows = access.posts()
   if filter.committee_id is some(id) { rows = rows.where("committee_id = {id}") }
   if filter.member_id is some(id) { rows = rows.where("member_id = {id}") }

@@ -2,13 +2,13 @@
 import error
 import json { Json }
 import server/db { Tx }
-import server/http { MaybeStaff }
+import server/http
 import server/verbs { Verbs }
-import ./access
+import ./access { Bearer, User }
 import ./chamber { CommitteeId, MemberId, Preference }
 import ./committees
 
-pub fn add_routes(edit router: http.Router<Text>) {
+pub fn add_routes(edit router: http.Router<Bearer>) {
   router.query("GET /members/:id/preferences", show_preferences)
   router.change("PUT /members/:id/preferences", set_preferences)
 }
@@ -17,7 +17,7 @@ pub fn add_routes(edit router: http.Router<Text>) {
 type Choices = List<CommitteeId> where it.size <= 50
 data Preferences is Json { committee_ids: Choices }
 
-fn show_preferences(user: MaybeStaff<Text>, edit tx: Tx, id: Int) -> Preferences {
+fn show_preferences(user: User, edit tx: Tx, id: Int) -> Preferences {
   rows = access.preferences_of(user, id)
   _ = find_member(edit tx, id)
   Preferences {
@@ -25,7 +25,7 @@ fn show_preferences(user: MaybeStaff<Text>, edit tx: Tx, id: Int) -> Preferences
   }
 }
 
-fn set_preferences(user: MaybeStaff<Text>, edit tx: Tx, id: Int, new: Preferences) {
+fn set_preferences(user: User, edit tx: Tx, id: Int, new: Preferences) {
   rows = access.preferences_of(user, id)
   member_id = find_member(edit tx, id)
   committees.require_known(edit tx, new.committee_ids)

@@ -5,7 +5,7 @@ import sql
 import server/db { Tx }
 import server/http
 import server/verbs { Verbs }
-import ./access { Whip }
+import ./access { Bearer, Whip }
 import ./chamber { Post }
 import ./conflicts
 import ./drafts
@@ -15,7 +15,7 @@ import ./plans { Plan }
 import ./posts
 import ./rules
 
-pub fn add_routes(edit router: http.Router<Text>) {
+pub fn add_routes(edit router: http.Router<Bearer>) {
   router.with(posts.whole_chamber, group => group.change("POST /drafts/:id/publish", publish))
 }
 

@@ -2,9 +2,9 @@
 // fill the posts that it leaves vacant.
 import json { Json }
 import server/db { Tx }
-import server/http { Staff }
+import server/http
 import server/verbs { Verbs }
-import ./access
+import ./access { Bearer, Staff }
 import ./chamber { Post, Preference }
 import ./drafts
 import ./moves
@@ -15,7 +15,7 @@ import ./reshuffle { Loss }
 import ./rules { Problem }
 import ./vacancies { Vacancy }
 
-pub fn add_routes(edit router: http.Router<Text>) {
+pub fn add_routes(edit router: http.Router<Bearer>) {
   router.with(posts.whole_chamber, group => {
     group.query("GET /drafts/:id/review", review)
     group.query("GET /drafts/:id/suggestions", suggest)
@@ -30,7 +30,7 @@ data Review is Json {
   lost: List<Loss>,
 }
 
-fn review(staff: Staff<Text>, edit tx: Tx, id: Int) -> Review {
+fn review(staff: Staff, edit tx: Tx, id: Int) -> Review {
   // It shows the plan that publishing would save, and the revision that was read with it.
   claim if succeeds {
     any plans.plan(_, _, _) returned plan { is_plan_for(id, plan) and shows(result, plan) }
@@ -64,7 +64,7 @@ spec fn shows(review: Review, plan: Plan) -> Bool {
 
 data Suggestions is Json { revision: Int, vacancies: List<Vacancy> }
 
-fn suggest(staff: Staff<Text>, edit tx: Tx, id: Int) -> Suggestions {
+fn suggest(staff: Staff, edit tx: Tx, id: Int) -> Suggestions {
   // The reply is what `vacancies.suggest` made of this draft.
   claim if succeeds {
     any vacancies.suggest(plan, staged, _) returned found {
