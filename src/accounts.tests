@@ -78,3 +78,12 @@ test "no route serves a caller whose token ended while their request was arrivin
     expect served == []
   })
 }
+
+test "the admin's token is a setting, so the API refuses to revoke or replace it" {
+  with_server(() => {
+    wyn = add_to_office("Wyn", "whip")
+    for reply in [wyn.delete("/accounts/1/token"), wyn.post("/accounts/1/token", "")] {
+      expect reply.status() == 409 and reply.text_at("code") == "admin_token"
+    }
+  })
+}
