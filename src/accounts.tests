@@ -1,6 +1,6 @@
 import tasks
-import server/scenarios { anonymous, fill_in_path, served_routes, wait }
-import ./scenes { add_to_office, sign_in, whip, with_server }
+import server/scenarios { Reply, anonymous, fill_in_path, served_routes, wait }
+import ./scenes { add_to_office, new_member, sign_in, whip, with_server }
 
 with scenarios
 
@@ -54,6 +54,13 @@ test "a whip who is being dismissed can't give themselves a new token" {
 
 type Ending = revoked | replaced
 
+fn Ending.send(self, id: Int) -> Reply {
+  match self {
+    :revoked => whip().delete("/accounts/{id}/token")
+    :replaced => whip().post("/accounts/{id}/token", "")
+  }
+}
+
 // The caller is checked before the inputs are read, so one body does for every route.
 test "no route serves a caller whose token ended while their request was arriving" {
   ending = each(Ending.all)
@@ -66,10 +73,7 @@ test "no route serves a caller whose token ended while their request was arrivin
         () => wyn.call(method, fill_in_path(pattern, ["2"])[0], "\{}"),
         () => {
           wait(100ms)
-          match ending {
-            :revoked => expect whip().delete("/accounts/2/token").status() == 204
-            :replaced => expect whip().post("/accounts/2/token", "").status() == 201
-          }
+          expect ending.send(2).status() == if ending is :revoked { 204 } else { 201 }
         },
       )
       if reply.status() != 401 { served.push("{method} {pattern}") }
@@ -84,6 +88,22 @@ test "the admin's token is a setting, so the API refuses to revoke or replace it
     wyn = add_to_office("Wyn", "whip")
     for reply in [wyn.delete("/accounts/1/token"), wyn.post("/accounts/1/token", "")] {
       expect reply.status() == 409 and reply.text_at("code") == "admin_token"
+    }
+  })
+}
+
+test "an account's token stops working exactly when the whip is told that it has" {
+  (ending, id) = (each(Ending.all), each(1..=4))
+  with_server(() => {
+    holders = [
+      whip(),
+      add_to_office("Wyn", "whip"),
+      add_to_office("Sam", "staff"),
+      sign_in("Ann", new_member("Ann")),
+    ]
+    is_ended = ending.send(id).status() < 300
+    for at, holder in holders {
+      expect holder.get("/posts").status() == if is_ended and at + 1 == id { 401 } else { 200 }
     }
   })
 }
