@@ -49,4 +49,5 @@
 - Notices are numbered without gaps, so a member can't count the publications that were rolled back.
 - A notice's `text` uses the committees' names as they are when it's read.
 - Work that's already running when its token is revoked may finish, as though it had come first.
-- The token in `ADMIN_TOKEN` can't be revoked through the API. Change the setting.
+- The admin's account has no token but the one in `ADMIN_TOKEN`. The API refuses to revoke or replace
+  that, with 409 and `admin_token`, so change the setting.

@@ -64,7 +64,7 @@ fn confirm_token(edit tx: Tx, bearer: Bearer) -> Int {
 }
 
 // The first migration adds this account, which is a whip's.
-const admin_id = 1
+pub const admin_id = 1
 
 data TokenOwner is Row { id: Int, role: Role }
 

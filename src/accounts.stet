@@ -1,4 +1,5 @@
 // The whip adds accounts for the office, and hands out everyone's tokens.
+import error
 import json { Json }
 import sql { Row }
 import server/auth
@@ -44,10 +45,16 @@ fn add_account(whip: Whip, edit tx: Tx, new: NewAccount) -> Created<Added> {
 // The account's last token stops working.
 fn replace_token(whip: Whip, edit tx: Tx, id: Int) -> http.Response {
   token = auth.new_token()
-  tx.must_change("update {access.accounts(whip)} set token_hash = {token.hash} where id = {id}")
+  set_token_hash(whip, edit tx, id, token.hash)
   http.json_with_token(201, "token", token)
 }
 
-fn revoke_token(whip: Whip, edit tx: Tx, id: Int) {
-  tx.must_change("update {access.accounts(whip)} set token_hash = null where id = {id}")
+fn revoke_token(whip: Whip, edit tx: Tx, id: Int) { set_token_hash(whip, edit tx, id, none) }
+
+fn set_token_hash(whip: Whip, edit tx: Tx, id: Int, hash: [u8; 32]?) {
+  if id == access.admin_id {
+    fail error.conflict("The admin's token is the setting ADMIN_TOKEN.", code: "admin_token")
+  }
+
+  tx.must_change("update {access.accounts(whip)} set token_hash = {hash} where id = {id}")
 }

@@ -203,5 +203,15 @@ pub Migrations is db.Schema {
         alter table notice alter column id set default next_notice_id()
         """,
     ),
+
+    // A stored token would keep the admin's account open after ADMIN_TOKEN was changed.
+    db.step(
+      "admin_has_no_stored_token",
+      """
+        update account set token_hash = null where id = 1;
+        alter table account add constraint admin_has_no_stored_token
+          check (id <> 1 or token_hash is null)
+        """,
+    ),
   ]
 }

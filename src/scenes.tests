@@ -20,6 +20,12 @@ pub fn with_rows(rows: Sql, scene: fn()) {
   test_db.run(main.main, database.Migrations.steps, settings: settings, inserts: [rows], scene)
 }
 
+// The rows are added after that many migrations, and the server runs the rest as it starts.
+pub fn with_old_rows(migrations: Int, rows: Sql, scene: fn()) {
+  steps = database.Migrations.steps[..migrations]
+  test_db.run(main.main, steps, settings: settings, inserts: [rows], scene)
+}
+
 // The ids of the members and committees in `with_chamber`.
 pub const ann = 2
 pub const bo = 3
@@ -46,7 +52,7 @@ pub fn with_chamber(scene: fn()) {
   )
 }
 
-fn with_token(name: Str, token: Str) -> TestClient {
+pub fn with_token(name: Str, token: Str) -> TestClient {
   as_user(name).with_header("authorization", "Bearer {token}")
 }
 
