@@ -1,4 +1,5 @@
 import server/scenarios
+import server/test_db
 import ./scenes { ann, bo, finance, health, prefer, sign_in, tax, whip, with_chamber }
 
 with scenarios
@@ -28,5 +29,13 @@ test "a member can't read or set another's preferences, and only members have an
     expect client.get("/members/{bo}/preferences").status() == 403
     expect client.put("/members/{bo}/preferences", `{"committee_ids":[]}`).status() == 403
     expect prefer(1, [finance]).status() == 404
+  })
+}
+
+test "setting preferences stores no idempotency key" {
+  with_chamber(() => {
+    client = sign_in("Ann", ann).with_header("idempotency-key", "k")
+    expect client.put("/members/{ann}/preferences", `{"committee_ids":[1]}`).status() == 204
+    expect test_db.rows("select 1 from acted_once").size == 0
   })
 }
