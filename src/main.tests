@@ -2,7 +2,7 @@
 import sql
 import server/access_test { Customer }
 import server/request_search
-import server/scenarios { Reply, TestClient, anonymous }
+import server/scenarios { Reply, TestClient, anonymous, fill_in_path, served_routes }
 import server/test_db
 import ./scenes {
   add_to_office, ann, appoint, di, draft_of, finance, health, new_member, release, send_publish,
@@ -138,4 +138,32 @@ test "no request panics, or gets as far as breaking a rule in the database" (
 ) {
   set_time_limit(5m)
   request_search.run(with_finance, seed, set_up_office)
+}
+
+// It includes the library's tables.
+fn rows_in_each_table() -> List<List<Text?>> {
+  test_db.rows("""
+    select tablename::text, (xpath('//count/text()', query_to_xml(
+      format('select count(*) from %I', tablename), false, true, '')))[1]::text
+    from pg_tables where schemaname = 'public' order by 1
+    """)
+}
+
+// A route that's opened to members fails this until it's given a body that works.
+fn send_every_write(client: TestClient, round: Int) {
+  for at, (method, pattern) in served_routes().filter(route => route.0 != "GET") {
+    keyed = client.with_header("idempotency-key", "{round}.{at}")
+    reply = keyed.call(method, fill_in_path(pattern, ["{ann}"])[0], `{"committee_ids":[1,2]}`)
+    expect reply.status() is 204 | 403
+  }
+}
+
+test "a member who keeps writing takes up no more rows than they did at first" {
+  with_chamber(() => {
+    client = sign_in("Ann", ann)
+    send_every_write(client, round: 0)
+    at_first = rows_in_each_table()
+    for round in 1..=3 { send_every_write(client, round) }
+    expect rows_in_each_table() == at_first
+  })
 }
