@@ -25,6 +25,7 @@
 9. A suggested member could take the post.
 10. A token that's been revoked or replaced starts no more work, even for a request that had begun
     to arrive.
+11. A member can store nothing but their one list of preferences.
 
 ## Other rules
 - A draft has at most one move about each post. To change your mind, withdraw the first.

@@ -68,8 +68,9 @@ Every call has a bearer token. The whip may do all that staff may, and staff all
   or `not_held`.
 - **Publishing is refused** with 409 and a `code` of `has_problems`, `no_changes`, `revised`,
   `overtaken` or `published`.
-- **A list** has up to 100 `items`. Pass its `next` as `?after=` for more. A write that's repeated with
-  the same `idempotency-key` header is done once.
+- **A list** has up to 100 `items`. Pass its `next` as `?after=` for more.
+- **A write that's repeated** with the same `idempotency-key` header is done once. Setting preferences
+  and replacing a token ignore that header, and are done each time.
 - **The limits** are 2,000 members, 500 committees, 30 posts and 50 preferences for each member, 100
   open drafts, and 10,000 moves in each. With all of those reached, publishing takes about 5 seconds.
 
@@ -126,5 +127,6 @@ route or program sends it, and tests send it such writes directly.
   reviewed, changed, discarded, refused or overtaken, and members have to get the same replies. Nothing
   checks how long a reply takes.
 - **Roles,** and that each page of a member's notices has only their own.
+- **That a member can't fill the database,** since repeating their writes adds no rows.
 - **That a token stops working,** on every route, even if it's revoked while a request is arriving.
 - **That a publication is whole and happens once,** despite crashes and races.

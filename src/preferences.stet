@@ -10,7 +10,9 @@ import ./committees
 
 pub fn add_routes(edit router: http.Router<Bearer>) {
   router.query("GET /members/:id/preferences", show_preferences)
-  router.change("PUT /members/:id/preferences", set_preferences)
+
+  // It's safe to repeat, and a member could fill the database with keys if they were kept.
+  router.change("PUT /members/:id/preferences", set_preferences, key: :ignored)
 }
 
 // The first is the member's first choice.
