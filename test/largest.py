@@ -1,8 +1,11 @@
 #!/usr/bin/env python3
 # Fills the chamber to its limits, and sends each route its largest request.
+import contextlib
 import os
 import sys
+import threading
 import time
+from concurrent.futures import ThreadPoolExecutor
 
 sys.path.insert(0, os.path.join(os.path.dirname(os.path.abspath(__file__)), "lib"))
 from service import appoint, release, running
@@ -21,6 +24,28 @@ def refusal(method, path, body):
     status, reply = server.call(method, path, body)
     assert status == 409, (status, reply)
     return reply["code"]
+
+
+@contextlib.contextmanager
+def meanwhile(*writes):
+    """Repeats each write twice a second until the block ends, and passes it a count."""
+    is_over = threading.Event()
+
+    def repeat(write):
+        count = 0
+        while not is_over.wait(0.5):
+            status, reply = write(count)
+            assert status < 300 or reply.get("code") == "overtaken", (status, reply)
+            count += 1
+
+    with ThreadPoolExecutor(len(writes)) as pool:
+        writers = [pool.submit(repeat, write) for write in writes]
+        try:
+            yield
+        finally:
+            is_over.set()
+        for writer in writers:
+            writer.result()
 
 
 with running() as server:
@@ -61,7 +86,11 @@ with running() as server:
         server.add("/drafts", title=name, copy_of=sweeping)
     print(f"copies: {time.monotonic() - start:.1f} s")
 
-    published = timed("POST", f"/drafts/{sweeping}/publish", {"revision": 1})
+    # The office goes on working during the longest publication, and neither of them is refused.
+    with meanwhile(
+        lambda n: server.call("POST", f"/drafts/{freeing}/moves", {"moves": [release(members[n])]}),
+    ):
+        published = timed("POST", f"/drafts/{sweeping}/publish", {"revision": 1})
     assert published["lost"] == MEMBERS * WORKLOAD and len(published["overtaken"]) == OPEN_DRAFTS - 1
 
     notices = timed("GET", "/notices")["items"]
