@@ -87,8 +87,14 @@ with running() as server:
     print(f"copies: {time.monotonic() - start:.1f} s")
 
     # The office goes on working during the longest publication, and neither of them is refused.
+    staged = server.ok("GET", f"/drafts/{freeing}/moves")["items"]
     with meanwhile(
         lambda n: server.call("POST", f"/drafts/{freeing}/moves", {"moves": [release(members[n])]}),
+        lambda n: server.call("DELETE", f"/drafts/{freeing}/moves/{staged[n]['id']}"),
+        lambda n: server.call("PATCH", f"/members/{members[n]}", {"workload_limit": WORKLOAD}),
+        lambda n: server.call("PATCH", f"/committees/{parents[n]}", {"places": MEMBERS}),
+        lambda n: server.call("PUT", f"/members/{members[n]}/preferences", {"committee_ids": parents[:1]}),
+        lambda n: server.call("POST", f"/accounts/{members[n]}/token"),
     ):
         published = timed("POST", f"/drafts/{sweeping}/publish", {"revision": 1})
     assert published["lost"] == MEMBERS * WORKLOAD and len(published["overtaken"]) == OPEN_DRAFTS - 1
