@@ -73,6 +73,7 @@ Every call has a bearer token. The whip may do all that staff may, and staff all
   and replacing a token ignore that header, and are done each time.
 - **The limits** are 2,000 members, 500 committees, 30 posts and 50 preferences for each member, 100
   open drafts, and 10,000 moves in each. With all of those reached, publishing takes about 5 seconds.
+  If other writes keep getting in its way it takes two or three times that, and they wait for its last try.
 
 ## What's proved and what's tested
 ### Proved
@@ -129,4 +130,5 @@ route or program sends it, and tests send it such writes directly.
 - **Roles,** and that each page of a member's notices has only their own.
 - **That a member can't fill the database,** since repeating their writes adds no rows.
 - **That a token stops working,** on every route, even if it's revoked while a request is arriving.
-- **That a publication is whole and happens once,** despite crashes and races.
+- **That a publication is whole and happens once,** despite crashes and races, and that the largest gets
+  through while the office goes on working.

@@ -65,6 +65,9 @@ fn add_routes(edit router: http.Router<Bearer>) {
   router.health("/healthz", () => true)
 }
 
+// A request's time has to cover a few tries at the largest publication.
+const time_limit = 60s
+
 // HOSTS lists the names that the server answers to, and DATABASE_URL names the database.
 fn main() {
   system.private_file_modes()  // so that this machine's other users can't read what it saves
@@ -75,7 +78,7 @@ fn main() {
     fail config.invalid("ADMIN_TOKEN", "it's under 16 bytes, so it could be guessed")
   }
 
-  http_config = http.Config { max_body: 65_536, staff_role: Int(Role.staff) }
+  http_config = http.Config { max_body: 65_536, staff_role: Int(Role.staff), time_limit }
 
   // Check the settings first, since a migration can't be undone.
   http_config.validate(host)
@@ -83,6 +86,11 @@ fn main() {
   // Transactions behave as if they ran one at a time, across all copies of the server. So what a
   // handler has checked is still true when it commits.
   var opened = db.open_from_settings(db.all_serializable())
+
+  // A transaction that keeps conflicting is run alone, but only if it takes less than this. The
+  // largest publication takes about 5 s, and would otherwise lose to every edit of a rival draft.
+  // The other writes only wait for half of their own time.
+  opened.max_write_pause = time_limit / 2
   opened.migrate<database.Migrations>()
 
   // Up to four cores serve requests. They share what's created above, and the database's
