@@ -51,3 +51,10 @@ test "a subcommittee never has one of its own" {
     expect refusal_of("update committee set parent_id = 1 where id = 3") == "accepted"
   })
 }
+
+test "a draft can't be added as published, with nobody told" {
+  with_chamber(() => {
+    expect refusal_of("insert into draft (title, author_id, status) values ('New', 1, 'published')")
+      != "accepted"
+  })
+}
