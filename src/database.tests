@@ -1,5 +1,8 @@
 // The rules about drafts, notices and committees that no route should be able to break.
+import sql
 import server/scenarios
+import server/test_db
+import ./drafts { Status }
 import ./scenes { appoint, di, draft_of, health, new_draft, refusal_of, send_publish, with_chamber }
 
 with scenarios
@@ -56,5 +59,46 @@ test "a draft can't be added as published, with nobody told" {
   with_chamber(() => {
     expect refusal_of("insert into draft (title, author_id, status) values ('New', 1, 'published')")
       != "accepted"
+  })
+}
+
+type Way = inserted | updated
+
+// Gives draft 3 that status, and sends those members a notice of it, in one transaction.
+fn Way.statement(self, status: Status, by: Int?, told: [Int]) -> sql.Statement {
+  match self {
+    :inserted => """
+      with added as (
+        insert into draft (id, title, author_id, status, overtaken_by)
+        values (3, 'New', 1, {status}, {by}))
+      insert into notice (draft_id, member_id, changes)
+      select 3, id, '\{}' from member where id = any({told})
+      """
+    :updated => """
+      with changed as (update draft set status = {status}, overtaken_by = {by} where id = 3)
+      insert into notice (draft_id, member_id, changes)
+      select 3, id, '\{}' from member where id = any({told})
+      """
+  }
+}
+
+const unsound_drafts: Sql = """
+  select id from draft
+  where ((select count(*) from notice where draft_id = draft.id)
+      <> case status when 'published' then 4 else 0 end
+    or overtaken_by in (select id from draft where status <> 'published'))
+  """
+
+test "however a draft gets its status, its notices and whatever overtook it bear that out" {
+  (way, status) = (each(Way.all), each(Status.all))
+  by: Int? = each(none, 1, 2, 3)
+  told: List<Int> = each([], [2, 3, 4], [2, 3, 4, 5])
+  with_chamber(() => {
+    expect send_publish(draft_of([appoint(di, health)])).status() == 200
+    expect new_draft() == 2
+    if way is :updated { expect new_draft() == 3 }
+
+    _ = refusal_of(way.statement(status, by, told))
+    expect test_db.rows(unsound_drafts).size == 0
   })
 }
