@@ -117,8 +117,8 @@ route or program sends it, and tests send it such writes directly.
 - Places, workloads, chairs and subcommittees. This is all that stops a limit from being lowered past
   what's published.
 - A subcommittee has none of its own, which the proof about automatic removals takes for granted.
-- A draft becomes published only with a notice for each member, and a notice is only added for a
-  published draft.
+- A draft begins open, and becomes published only with a notice for each member. A notice is only added
+  for a published draft, but another program could change or delete it afterward.
 - Only a published draft overtakes another, and a draft that's published or overtaken is never reopened.
 
 ### Only tested

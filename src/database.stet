@@ -213,5 +213,8 @@ pub Migrations is db.Schema {
           check (id <> 1 or token_hash is null)
         """,
     ),
+
+    // The rules about publishing and overtaking only look at updates.
+    db_rules.on_insert("draft_begins_open", "draft", "new.status = 'open'"),
   ]
 }
