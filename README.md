@@ -102,12 +102,13 @@ only tested.
   isn't marked would still give and end the same posts.
 - **Notices.** One is made for each member, with all of their own changes and nobody else's. Its wording,
   and who can read it, are only tested.
-- **Suggestions.** The vacancies are just the places that a draft leaves open. Their candidates are just
-  the members who listed the committee, have the places that the post needs and room in their workload,
-  don't hold it, and aren't turned away by the draft. They come keenest and then least busy first.
-  Appointing any one of them gives them the post, and ends no other, except that a substitute who is made
-  a member gives that place up. A draft that had no problems still has none. For one that has problems,
-  it's only tested that this adds no more.
+- **Suggestions.** The vacancies are just the places that a draft leaves open, each listed once, and
+  come with the revision that was read. Their candidates are just the members who listed the committee,
+  have the places that the post needs and room in their workload, don't hold it, and aren't turned away
+  by the draft. They come keenest and then least busy first. Appointing any one of them gives them the
+  post, and ends no other, except that a substitute who is made a member gives that place up. A draft
+  that had no problems still has none. For one that has problems, it's only tested that this adds no
+  more.
 - **Routes.** Apart from the health check, those that list members, committees, posts and notices, and
   the two for preferences, every route asks for an account of the office's. Signing in is only tested.
 

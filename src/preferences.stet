@@ -4,7 +4,7 @@ import json { Json }
 import server/db { Tx }
 import server/http
 import server/verbs { Verbs }
-import ./access { Bearer, User }
+import ./access { Bearer, Staff, User }
 import ./chamber { CommitteeId, MemberId, Preference }
 import ./committees
 
@@ -39,6 +39,10 @@ fn set_preferences(user: User, edit tx: Tx, id: Int, new: Preferences) {
   _ = tx.insert_all(rows, List.filled_by(new.committee_ids.size, at => {
     Preference { member_id, committee_id: new.committee_ids[at], rank: at + 1 }
   }))
+}
+
+pub fn load_all(staff: Staff, edit tx: Tx) -> List<Preference> {
+  tx.all<Preference>("select * from {access.all_preferences(staff)}")
 }
 
 fn find_member(edit tx: Tx, id: Int) -> MemberId {

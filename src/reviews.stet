@@ -5,11 +5,12 @@ import server/db { Tx }
 import server/http
 import server/verbs { Verbs }
 import ./access { Bearer, Staff }
-import ./chamber { Post, Preference }
+import ./chamber { Post }
 import ./drafts
 import ./moves
 import ./plans { Plan }
 import ./posts
+import ./preferences
 import ./publishing { is_plan_for }
 import ./reshuffle { Loss }
 import ./rules { Problem }
@@ -65,20 +66,27 @@ spec fn shows(review: Review, plan: Plan) -> Bool {
 data Suggestions is Json { revision: Int, vacancies: List<Vacancy> }
 
 fn suggest(staff: Staff, edit tx: Tx, id: Int) -> Suggestions {
-  // The reply is what `vacancies.suggest` made of this draft.
+  // The reply is what `vacancies.suggest` made of this draft, and of everyone's preferences.
   claim if succeeds {
-    any vacancies.suggest(plan, staged, _) returned found {
+    any vacancies.suggest(plan, staged, wishes) returned found {
       found == result.vacancies
         and is_plan_for(id, plan)
+        and (any preferences.load_all(_, _) returned loaded { loaded == wishes })
         and any moves.load(_, _, asked) returned loaded {
           asked == id and identical(loaded, staged)
         }
     }
   }
 
+  claim if succeeds {
+    any drafts.find_open(_, _, asked) returned found {
+      asked == id and found.revision == result.revision
+    }
+  }
+
   draft = drafts.find_open(staff, edit tx, id)
   staged = moves.load(staff, edit tx, id)
   plan = plans.plan(posts.load_chamber(edit tx), posts.load(edit tx), staged)
-  preferences = tx.all<Preference>("select * from {access.all_preferences(staff)}")
-  Suggestions { revision: draft.revision, vacancies: vacancies.suggest(plan, staged, preferences) }
+  wishes = preferences.load_all(staff, edit tx)
+  Suggestions { revision: draft.revision, vacancies: vacancies.suggest(plan, staged, wishes) }
 }

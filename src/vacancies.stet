@@ -24,6 +24,7 @@ pub fn suggest(plan: Plan, moves: Moves, preferences: [Preference]) -> List<Vaca
   // The vacancies are just the places that the draft leaves open.
   claim every vacancy in result { is_open(plan, vacancy) }
   claim every id: CommitteeId, kind: Kind { is_covered(plan, result, id, kind) }
+  claim has_no_repeats(result)
 
   claim every vacancy in result { has_its_candidates(vacancy, plan, moves, preferences) }
 
@@ -50,12 +51,23 @@ pub fn suggest(plan: Plan, moves: Moves, preferences: [Preference]) -> List<Vaca
       _rest.has(id) or is_covered(plan, vacancies, id, kind)
     }
 
+    invariant has_no_repeats(vacancies)
+    invariant every vacancy in vacancies { not _rest.has(vacancy.committee_id) }
+
     spec earlier = vacancies
     for done, kind in Kind.all {
       invariant every vacancy in vacancies { is_open(plan, vacancy) }
       invariant every vacancy in vacancies { has_its_candidates(vacancy, plan, moves, preferences) }
       invariant every vacancy in earlier { vacancies.has(vacancy) }
       invariant every seen in Kind.all[..done] { is_covered(plan, vacancies, committee_id, seen) }
+      invariant has_no_repeats(vacancies)
+      invariant every vacancy in vacancies {
+        if vacancy.committee_id == committee_id {
+          Int(vacancy.kind) < done
+        } else {
+          earlier.has(vacancy)
+        }
+      }
 
       open_places = committee.places_for(kind) - (filled.get((committee_id, kind)) else 0)
       if open_places <= 0 { continue }
@@ -175,6 +187,10 @@ spec fn is_open(plan: Plan, vacancy: Vacancy) -> Bool {
 spec fn is_covered(plan: Plan, vacancies: [Vacancy], id: CommitteeId, kind: Kind) -> Bool {
   room(plan, id, kind) <= 0
     or any vacancy in vacancies { vacancy.committee_id == id and vacancy.kind == kind }
+}
+
+spec fn has_no_repeats(vacancies: [Vacancy]) -> Bool {
+  vacancies.all_distinct(vacancy => (vacancy.committee_id, vacancy.kind))
 }
 
 // The candidates are just those who listed the committee and are eligible, in order.
