@@ -94,7 +94,9 @@ only tested.
   named. They're worked out from that draft's moves and from the limits and posts that the same
   transaction read, and the posts to delete and insert lead to just the arrangement that was judged. A
   publication only succeeds if it also closes its draft, sends its notices and marks its rivals. No
-  other route changes a post or sends a notice.
+  other route changes a post or sends a notice. Unless a statement fails, an open draft at the right
+  revision gets as far as being saved, if it has no problems and changes something. That it then succeeds
+  is only tested.
 - **Revisions.** No route adds or withdraws a draft's moves unless the same transaction has created that
   draft, or has found it open and called the function that raises its revision.
 - **Conflicts.** A publication compares itself with every draft that it reads as open. It marks one as

@@ -52,7 +52,16 @@ fn publish(whip: Whip, edit tx: Tx, id: Int, approval: Approval) -> Published {
   claim save.calls.size <= 1 and notices.send_all.calls.size <= 1
   claim drafts.close_as_published.calls.size <= 1
 
-  // A plan that has no problems, and changes something, isn't refused unless the database fails.
+  // Unless the database fails, an open draft at the right revision is judged, and isn't refused if
+  // it has no problems and changes something.
+  claim after drafts.find_open(_, _, _) returned found {
+    found.revision != approval.revision
+      or plans.plan called
+      or moves.load failed _
+      or posts.load_chamber failed _
+      or posts.load failed _
+  }
+
   claim after plans.plan(_, _, _) returned plan {
     not plan.problems.is_empty()
       or plan.changes.is_empty()
