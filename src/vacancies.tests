@@ -81,3 +81,23 @@ test "after any two moves, the suggestions are the appointments that would work"
     }
   }
 }
+
+data Seat { person: Person, panel: Panel, kind: Kind }
+type Seats = List<Seat> where it.size <= 8
+
+fn posts_at(seats: [Seat]) -> Set<Post> {
+  Set.of(seats.map(seat => post(seat.person, seat.panel, seat.kind)))
+}
+
+// A draft has at most one move about each post.
+test "in a longer draft, each suggestion works and adds no problem" (
+  given: Seats,
+  taken: Seats,
+  released: Set<Person>,
+) {
+  check_suggestions(Moves {
+    appointed: posts_at(given),
+    removed: posts_at(taken).difference(posts_at(given)),
+    released: Set.of(released.map(person => person.id())),
+  })
+}
