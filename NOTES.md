@@ -5,8 +5,10 @@
   says so if their own posts haven't changed. The other reading is only the members who were moved.
 - **What is workload?** The number of posts that a member holds. A place, a substitute's place and a
   chair count as one each, so chairing a committee counts as two. Committees have no weights.
-- **When do drafts conflict?** When they touch the same member or the same committee, even if both
-  would fit. That is the cautious reading, and an overtaken draft can be copied and tried again.
+- **When do drafts conflict?** When a publication changes a post of a member or a committee that the
+  other draft touches, even if both would fit. An overtaken draft can be copied and tried again. A move
+  that changes nothing overtakes nothing, so releasing a new minister who held no post leaves open a
+  rival that appoints them. The other reading is that naming the same member or committee is enough.
 - **Who publishes?** Only the whip. Staff prepare drafts and enter limits.
 - **Does a substitute belong to a committee?** No. A substitute can't chair it or sit on its
   subcommittees.

@@ -27,3 +27,9 @@ test "a replaced chair counts as a member whom the draft touches" {
     removed: Set.of([post(:ann, :tax, :chair)]),
   })
 }
+
+test "a move that changes nothing overtakes no draft, though its own can be overtaken" {
+  // Cy already sits on Health.
+  idle = Moves { appointed: Set.of([post(:bo, :finance, :chair), post(:cy, :health)]) }
+  expect not is_overtaken(releasing(:cy), by: idle) and is_overtaken(idle, by: releasing(:cy))
+}
