@@ -9,6 +9,10 @@
   other draft touches, even if both would fit. An overtaken draft can be copied and tried again. A move
   that changes nothing overtakes nothing, so releasing a new minister who held no post leaves open a
   rival that appoints them. The other reading is that naming the same member or committee is enough.
+- **Does a new limit overtake a draft?** No. Each draft is judged by the limits when it's published. The
+  other reading is that it's a "conflicting change" too.
+- **May members see new committees and limits at once?** They do, so one that's entered to make room for
+  a draft can hint at it. The alternative is to stage those in the draft.
 - **Who publishes?** Only the whip. Staff prepare drafts and enter limits.
 - **Does a substitute belong to a committee?** No. A substitute can't chair it or sit on its
   subcommittees.
@@ -36,7 +40,6 @@
 - Removing a post that isn't held is a problem, since it's likely a slip.
 - A draft that would change nothing can't be published.
 - Overtaken is final, even if the conflicting change is later undone.
-- Changing a limit overtakes nothing. Each draft is judged by the limits when it's published.
 - A limit can't be lowered past what's published. Publish the removals first.
 - A release lasts for one draft. To keep a minister off committees afterward, or a member who has
   left, set their workload limit to 0. Members and committees are never deleted.
@@ -51,6 +54,7 @@
   `chair_replaced` or `made_member`, `left_committee`.
 - Notices are numbered without gaps, so a member can't count the publications that were rolled back.
 - A notice's `text` uses the committees' names as they are when it's read.
+- `/healthz` says that the process is serving, even while the database is down.
 - Work that's already running when its token is revoked may finish, as though it had come first.
 - The admin's account has no token but the one in `ADMIN_TOKEN`. The API refuses to revoke or replace
   that, with 409 and `admin_token`, so change the setting.

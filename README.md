@@ -38,7 +38,8 @@ Here Ann chairs Finance until she's promoted, and Bo takes over:
     api '/notices?member_id=3'   # "You are now a member of Finance. You are now the chair of Finance."
 
 ## The API
-Every call has a bearer token. The whip may do all that staff may, and staff all that a member may.
+Every call but `GET /healthz` has a bearer token. The whip may do all that staff may, and staff all that
+a member may.
 
 | Route | Who | What it takes or gives |
 |-|-|-|
@@ -78,8 +79,8 @@ Every call has a bearer token. The whip may do all that staff may, and staff all
 ## What's proved and what's tested
 ### Proved
 These hold for any chamber, arrangement and moves. A proof sees which values are handed to the
-database, but not what a statement does. So each one stops at the SQL that loads and saves, which is
-only tested.
+database, but not what a statement does. So each one stops at the functions that load and save. Their
+SQL, and how they turn rows into moves, limits and posts, are only tested.
 - **Limits.** A draft is only published if its final arrangement fits every committee's places and
   every workload limit, every chair sits on their committee, and everyone on a subcommittee sits on its
   parent. A review finds no problems exactly when that's so, nobody substitutes where they're a member,
@@ -112,7 +113,8 @@ only tested.
   that had no problems still has none. For one that has problems, it's only tested that this adds no
   more.
 - **Routes.** Apart from the health check, those that list members, committees, posts and notices, and
-  the two for preferences, every route asks for an account of the office's. Signing in is only tested.
+  the two for preferences, every route asks for an account of the office's. Signing in, and which roles
+  count as the office's, are only tested.
 
 ### Checked by the database at each commit
 These aren't proved of the saved rows. The database refuses a commit that would break one, whichever
