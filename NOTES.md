@@ -1,21 +1,9 @@
 # Notes
 
 ## Open questions about the spec
-- **Who gets a notice?** The spec says "each member". Every member of the chamber gets one, and it
-  says so if their own posts haven't changed. The other reading is only the members who were moved.
-- **What is workload?** The number of posts that a member holds. A place, a substitute's place and a
-  chair count as one each, so chairing a committee counts as two. Committees have no weights.
-- **When do drafts conflict?** When a publication changes a post of a member or a committee that the
-  other draft touches, even if both would fit. An overtaken draft can be copied and tried again. A move
-  that changes nothing overtakes nothing, so releasing a new minister who held no post leaves open a
-  rival that appoints them. The other reading is that naming the same member or committee is enough.
-- **Does a new limit overtake a draft?** No. Each draft is judged by the limits when it's published. The
-  other reading is that it's a "conflicting change" too.
-- **May members see new committees and limits at once?** They do, so one that's entered to make room for
-  a draft can hint at it. The alternative is to stage those in the draft.
-- **Who publishes?** Only the whip. Staff prepare drafts and enter limits.
-- **Does a substitute belong to a committee?** No. A substitute can't chair it or sit on its
-  subcommittees.
+- **Should a fill be tied to the preview that staff saw?** It's tied only to the draft's revision. It
+  gives what a preview would show at that moment, which differs from an earlier one if a preference, a
+  limit or the published posts have changed since. The alternative is to refuse it then.
 
 ## What must always hold
 1. No committee has more members, substitutes or chairs than it has places for.
@@ -32,8 +20,24 @@
 10. A token that's been revoked or replaced starts no more work, even for a request that had begun
     to arrive.
 11. A member can store nothing but their one list of preferences.
+12. A filled draft has no problems and keeps all its earlier moves. Filling costs nobody a post, except
+    a substitute who moves up, and puts nobody on a full committee that they didn't list.
+13. A fill leaves no vacancy in its scope that someone could still be given.
+14. A fill is saved whole, under one new revision, or not at all, and is just what a preview would have
+    shown.
 
 ## Other rules
+- Every member of the chamber gets a notice, which says so if their own posts haven't changed.
+- Workload is the number of posts that a member holds. A place, a substitute's place and a chair count
+  as one each, so chairing a committee counts as two. Committees have no weights.
+- Drafts conflict when a publication changes a post of a member or a committee that the other draft
+  touches, even if both would fit. An overtaken draft can be copied and tried again.
+- A move that changes nothing overtakes nothing, so releasing a new minister who held no post leaves
+  open a rival that appoints them.
+- A new limit overtakes nothing. Each draft is judged by the limits when it's published.
+- Members see new committees and limits at once, even one that's entered to make room for a draft.
+- Only the whip publishes. Staff prepare drafts and enter limits.
+- A substitute doesn't belong to the committee, so can't chair it or sit on its subcommittees.
 - A draft has at most one move about each post. To change your mind, withdraw the first.
 - Appointing someone to a post that they hold keeps it, even if the same draft releases them.
 - An appointment is never removed automatically. One that lacks the place it needs is a problem.
@@ -50,11 +54,23 @@
 - Nobody is suggested for a post until the draft leaves them with the places that it needs. For a
   subcommittee's chair, those are on both the subcommittee and its parent.
 - Candidates who are equally keen and equally busy are listed by their id.
+- A fill may give a post to anyone who would be suggested for it, unless they're passed over. A chair, or
+  any post on a subcommittee, may also go to someone who meets every condition but listing that
+  committee. Listing a parent isn't listing its subcommittee.
+- A fill appoints one at a time, judging each with the earlier ones in the draft. Chairs come first, then
+  members' places on full committees, then those on subcommittees, then substitutes' places. Within
+  those it goes by the member's rank for the committee (unlisted last), the fewest posts held, the lowest
+  member id and the lowest committee id.
+- A fill's scope `opened` goes by the published numbers, so it also refills a place that the draft meant
+  to leave empty. Under `all`, a committee with no places still has its chair listed as unfilled.
+- A fill looks at `passed_over` after the draft's status and revision, and before its problems. So
+  `unknown_member` comes after `revised`, and before `has_problems`.
 - If several reasons for a lost post are true, the first of these is given: `removed`, `released`,
   `chair_replaced` or `made_member`, `left_committee`.
 - Notices are numbered without gaps, so a member can't count the publications that were rolled back.
 - A notice's `text` uses the committees' names as they are when it's read.
 - `/healthz` says that the process is serving, even while the database is down.
+- The office has no quota on its idempotency keys or its overtaken drafts.
 - Work that's already running when its token is revoked may finish, as though it had come first.
 - The admin's account has no token but the one in `ADMIN_TOKEN`. The API refuses to revoke or replace
   that, with 409 and `admin_token`, so change the setting.
