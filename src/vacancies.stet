@@ -31,7 +31,7 @@ pub fn suggest(plan: Plan, moves: Moves, preferences: [Preference]) -> List<Vaca
   // So `a_candidate_can_be_appointed` applies to each of them.
   claim every vacancy in result {
     every candidate in vacancy.candidates {
-      is_offered(plan, moves, Post {
+      is_offered(plan.chamber, plan.after, moves, Post {
         committee_id: vacancy.committee_id,
         member_id: candidate.member_id,
         kind: vacancy.kind,
@@ -89,12 +89,12 @@ fn find_candidates(
   wishes: [Preference],
   kind: Kind,
 ) -> List<Candidate> {
-  proved require every id: MemberId { (workloads.get(id) else 0) == workload_of(plan, id) }
+  proved require every id: MemberId { (workloads.get(id) else 0) == workload_of(plan.after, id) }
   claim are_candidates(result, plan, moves, wishes, kind)
 
   var candidates = wishes.filter_map((Preference { member_id, committee_id, rank }) => {
     (post, workload) = (Post { committee_id, member_id, kind }, workloads.get(member_id) else 0)
-    if is_turned_away(moves, post) or not could_take(plan, moves, post, workload) { return none }
+    if not could_take(plan.chamber, plan.after, moves, post, workload) { return none }
     Candidate { member_id, rank, workload }
   })
 
@@ -111,30 +111,40 @@ fn is_turned_away(moves: Moves, post: Post) -> Bool {
   }
 }
 
-fn could_take(plan: Plan, moves: Moves, post: Post, workload: Int) -> Bool {
-  claim if workload == workload_of(plan, post.member_id) and not is_turned_away(moves, post) {
-    result == is_eligible(plan, moves, post)
+// Whether the member meets every condition for a suggestion, apart from listing the committee.
+// `posts` is the arrangement that the moves lead to.
+pub fn could_take(
+  chamber: Chamber,
+  posts: Arrangement,
+  moves: Moves,
+  post: Post,
+  workload: Int,
+) -> Bool {
+  claim if workload == workload_of(posts, post.member_id) {
+    result == is_eligible(chamber, posts, moves, post)
   }
 
-  if plan.after.has(post) { return false }
+  if is_turned_away(moves, post) or posts.has(post) { return false }
 
   // In an unfinished draft, a subcommittee's member may not sit on its parent yet.
-  if lacks_place(plan, post) or lacks_place(plan, post.with_kind(:member)) { return false }
+  if lacks_place(chamber, posts, post) or lacks_place(chamber, posts, post.with_kind(:member)) {
+    return false
+  }
 
-  limit = plan.chamber.workload_limits.get(post.member_id)
+  limit = chamber.workload_limits.get(post.member_id)
     else panic("a foreign key keeps each stored id in the chamber")
   as_substitute = post.with_kind(:substitute)
   match post.kind {
     // Their place as a substitute would end, unless it's the draft that gives it to them.
-    :member if plan.after.has(as_substitute) =>
+    :member if posts.has(as_substitute) =>
       not moves.appointed.has(as_substitute) and workload <= limit
-    :substitute if plan.after.has(post.with_kind(:member)) => false
+    :substitute if posts.has(post.with_kind(:member)) => false
     else => workload < limit
   }
 }
 
-fn lacks_place(plan: Plan, post: Post) -> Bool {
-  plan.chamber.place_needed_for(post) is some(place) and not plan.after.has(place)
+fn lacks_place(chamber: Chamber, posts: Arrangement, post: Post) -> Bool {
+  chamber.place_needed_for(post) is some(place) and not posts.has(place)
 }
 
 // Taking up a suggestion does no harm. If a draft has no problems, it still has none once it also
@@ -150,25 +160,27 @@ pub proof fn a_candidate_can_be_appointed(
 
   claim if plans.plan(chamber, before, moves) returns plan
       and plans.plan(chamber, before, more) returns next
-      and is_offered(plan, moves, post) {
+      and is_offered(plan.chamber, plan.after, moves, post) {
     is_taken_up(plan.after, next.after, post)
       and (next.problems.is_empty() or not plan.problems.is_empty())
   }
 
   if plans.plan(chamber, before, moves) returns plan
       and plans.plan(chamber, before, more) returns next
-      and is_offered(plan, moves, post) {
-    takes_it_up(plan, moves, more, next.after, post)
-    if plan.problems.is_empty() { stays_allowed(plan, moves, next.after, post) }
+      and is_offered(plan.chamber, plan.after, moves, post) {
+    takes_it_up(plan.chamber, plan.before, plan.after, moves, more, next.after, post)
+    if plan.problems.is_empty() {
+      stays_allowed(plan.chamber, plan.after, moves, next.after, post)
+    }
   }
 }
 
 // ## Terms for claims
 
 // How many more posts of this kind the committee has places for, once the draft is published.
-spec fn room(plan: Plan, id: CommitteeId, kind: Kind) -> Int {
-  committee = plan.chamber.committees.get(id) else return 0
-  filled = plan.after.count(post => post.committee_id == id and post.kind == kind)
+spec fn room(chamber: Chamber, posts: Arrangement, id: CommitteeId, kind: Kind) -> Int {
+  committee = chamber.committees.get(id) else return 0
+  filled = posts.count(post => post.committee_id == id and post.kind == kind)
   match kind {
     :member => committee.places - filled
     :substitute => committee.substitute_places - filled
@@ -176,16 +188,17 @@ spec fn room(plan: Plan, id: CommitteeId, kind: Kind) -> Int {
   }
 }
 
-spec fn workload_of(plan: Plan, id: MemberId) -> Int {
-  plan.after.count(post => post.member_id == id)
+spec fn workload_of(posts: Arrangement, id: MemberId) -> Int {
+  posts.count(post => post.member_id == id)
 }
 
 spec fn is_open(plan: Plan, vacancy: Vacancy) -> Bool {
-  0 < vacancy.open_places and vacancy.open_places == room(plan, vacancy.committee_id, vacancy.kind)
+  0 < vacancy.open_places
+    and vacancy.open_places == room(plan.chamber, plan.after, vacancy.committee_id, vacancy.kind)
 }
 
 spec fn is_covered(plan: Plan, vacancies: [Vacancy], id: CommitteeId, kind: Kind) -> Bool {
-  room(plan, id, kind) <= 0
+  room(plan.chamber, plan.after, id, kind) <= 0
     or any vacancy in vacancies { vacancy.committee_id == id and vacancy.kind == kind }
 }
 
@@ -213,14 +226,16 @@ spec fn are_candidates(
 ) -> Bool {
   opaque
   is_in_order(candidates)
-    and candidates.size == wishes.count(wish => is_eligible(plan, moves, wished_post(wish, kind)))
+    and candidates.size
+      == wishes.count(wish => is_eligible(plan.chamber, plan.after, moves, wished_post(wish, kind)))
     and (every candidate in candidates {
       any wish in wishes {
-        is_eligible(plan, moves, wished_post(wish, kind)) and stands_for(candidate, plan, wish)
+        is_eligible(plan.chamber, plan.after, moves, wished_post(wish, kind))
+          and stands_for(candidate, plan, wish)
       }
     })
     and every wish in wishes {
-      not is_eligible(plan, moves, wished_post(wish, kind))
+      not is_eligible(plan.chamber, plan.after, moves, wished_post(wish, kind))
         or any candidate in candidates { stands_for(candidate, plan, wish) }
     }
 }
@@ -232,7 +247,7 @@ spec fn wished_post(wish: Preference, kind: Kind) -> Post {
 spec fn stands_for(candidate: Candidate, plan: Plan, wish: Preference) -> Bool {
   candidate.member_id == wish.member_id
     and candidate.rank == wish.rank
-    and candidate.workload == workload_of(plan, wish.member_id)
+    and candidate.workload == workload_of(plan.after, wish.member_id)
 }
 
 // The keenest comes first, then the least busy, and then whoever was entered first.
@@ -250,24 +265,25 @@ spec fn may_precede(a: Candidate, b: Candidate) -> Bool {
 
 // Whether the member could be given the post, if it had room. A substitute who is made a member
 // gives up the one post for the other.
-spec fn is_eligible(plan: Plan, moves: Moves, post: Post) -> Bool {
-  limit = plan.chamber.workload_limits.get(post.member_id) else return false
+spec fn is_eligible(chamber: Chamber, posts: Arrangement, moves: Moves, post: Post) -> Bool {
+  limit = chamber.workload_limits.get(post.member_id) else return false
   (place, substitute) = (Post { ..post, kind: :member }, Post { ..post, kind: :substitute })
-  gives_one_up = post.kind == :member and plan.after.has(substitute)
-  not plan.after.has(post)
+  gives_one_up = post.kind == :member and posts.has(substitute)
+  not posts.has(post)
     and not moves.asks_for_end_of(post)
-    and rules.belongs(plan.chamber, plan.after, post)
-    and workload_of(plan, post.member_id) + 1 - Int(gives_one_up) <= limit
+    and rules.belongs(chamber, posts, post)
+    and workload_of(posts, post.member_id) + 1 - Int(gives_one_up) <= limit
     and match post.kind {
       :member =>
         not moves.removed.has(substitute) and not (gives_one_up and moves.appointed.has(substitute))
-      :substitute => not moves.removed.has(place) and not plan.after.has(place)
+      :substitute => not moves.removed.has(place) and not posts.has(place)
       :chair => true
     }
 }
 
-spec fn is_offered(plan: Plan, moves: Moves, post: Post) -> Bool {
-  room(plan, post.committee_id, post.kind) > 0 and is_eligible(plan, moves, post)
+spec fn is_offered(chamber: Chamber, posts: Arrangement, moves: Moves, post: Post) -> Bool {
+  room(chamber, posts, post.committee_id, post.kind) > 0
+    and is_eligible(chamber, posts, moves, post)
 }
 
 spec fn is_taken_up(was: Arrangement, now: Arrangement, post: Post) -> Bool {

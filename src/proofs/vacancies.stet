@@ -45,63 +45,66 @@ proof fn count_when_taken_up(
   }
 }
 
-proof fn stays_allowed(plan: Plan, moves: Moves, now: Arrangement, post: Post) {
-  require rules.is_allowed(plan.chamber, plan.after), is_offered(plan, moves, post)
-  require is_taken_up(plan.after, now, post)
-  claim rules.is_allowed(plan.chamber, now)
+proof fn stays_allowed(
+  chamber: Chamber,
+  was: Arrangement,
+  moves: Moves,
+  now: Arrangement,
+  post: Post,
+) {
+  require rules.is_allowed(chamber, was), is_offered(chamber, was, moves, post)
+  require is_taken_up(was, now, post)
+  claim rules.is_allowed(chamber, now)
 
-  prove every id, committee in plan.chamber.committees {
+  prove every id, committee in chamber.committees {
     now.count(held => held.committee_id == id and held.kind == :member) <= committee.places
       and now.count(held => held.committee_id == id and held.kind == :substitute)
         <= committee.substitute_places
       and now.count(held => held.committee_id == id and held.kind == :chair) <= 1
   } by {
+    count_when_taken_up(was, now, post, held => held.committee_id == id and held.kind == :member)
     count_when_taken_up(
-      plan.after,
-      now,
-      post,
-      held => held.committee_id == id and held.kind == :member,
-    )
-    count_when_taken_up(
-      plan.after,
+      was,
       now,
       post,
       held => held.committee_id == id and held.kind == :substitute,
     )
-    count_when_taken_up(
-      plan.after,
-      now,
-      post,
-      held => held.committee_id == id and held.kind == :chair,
-    )
+    count_when_taken_up(was, now, post, held => held.committee_id == id and held.kind == :chair)
   }
 
-  prove every id, limit in plan.chamber.workload_limits {
+  prove every id, limit in chamber.workload_limits {
     now.count(held => held.member_id == id) <= limit
   } by {
-    count_when_taken_up(plan.after, now, post, held => held.member_id == id)
+    count_when_taken_up(was, now, post, held => held.member_id == id)
   }
 
-  prove rules.everyone_belongs(plan.chamber, now)
+  prove rules.everyone_belongs(chamber, now)
   prove rules.nobody_substitutes_for_themselves(now)
 }
 
-proof fn takes_it_up(plan: Plan, moves: Moves, more: Moves, now: Arrangement, post: Post) {
-  require adds_appointment(moves, more, post), is_offered(plan, moves, post)
-  require moves.lead_to(plan.chamber, plan.before, plan.after),
-    more.lead_to(plan.chamber, plan.before, now)
-  claim is_taken_up(plan.after, now, post)
+proof fn takes_it_up(
+  chamber: Chamber,
+  before: Arrangement,
+  was: Arrangement,
+  moves: Moves,
+  more: Moves,
+  now: Arrangement,
+  post: Post,
+) {
+  require adds_appointment(moves, more, post), is_offered(chamber, was, moves, post)
+  require moves.lead_to(chamber, before, was), more.lead_to(chamber, before, now)
+  claim is_taken_up(was, now, post)
 
   // A chair is only offered if the committee has none, so it replaces nobody.
   prove if post.kind == :chair {
-    every held in plan.after { not replaces(post, held) }
+    every held in was { not replaces(post, held) }
   }
 
   prove every other: Post {
     if other != post {
-      now.has(other) == (plan.after.has(other) and not replaces(post, other))
+      now.has(other) == (was.has(other) and not replaces(post, other))
     }
   } by {
-    ends_the_same(plan.chamber, moves, more, post, other)
+    ends_the_same(chamber, moves, more, post, other)
   }
 }
