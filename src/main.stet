@@ -13,6 +13,7 @@ import ./accounts
 import ./committees
 import ./database
 import ./drafts
+import ./fills
 import ./members
 import ./moves
 import ./notices
@@ -59,6 +60,7 @@ fn add_routes(edit router: http.Router<Bearer>) {
   drafts.add_routes(edit router)
   moves.add_routes(edit router)
   reviews.add_routes(edit router)
+  fills.add_routes(edit router)
   publishing.add_routes(edit router)
   notices.add_routes(edit router)
   preferences.add_routes(edit router)

@@ -94,16 +94,26 @@ fn add_moves(staff: Staff, edit tx: Tx, id: Int, new: NewMoves) -> Revised {
   committees.require_known(edit tx, rows.filter_map(new_row => new_row.move.committee_id))
 
   moves = access.editable_moves(staff, id)
-  staged = row.required(tx.one<Int>("select count(*) from {moves}"))
-  if staged > max_moves - rows.size {
-    fail error.conflict("The draft would have too many moves.", code: "too_many_moves")
-  }
-
+  require_room(row.required(tx.one<Int>("select count(*) from {moves}")), rows.size)
   if tx.insert_all(moves, rows, on_conflict: "do nothing") < rows.size {
     fail error.conflict("The draft would have two moves about the same thing.", code: "move_exists")
   }
 
   revised
+}
+
+pub fn require_room(staged: Int, added: Size) {
+  if staged > max_moves - added {
+    fail error.conflict("The draft would have too many moves.", code: "too_many_moves")
+  }
+}
+
+// Returns the new revision. The draft has to have room, and no move about any of these posts.
+pub fn add_appointments(staff: Staff, edit tx: Tx, id: Int, posts: [Post]) -> Int {
+  revised = revise(staff, edit tx, id)
+  rows = posts.map(post => NewRow { draft_id: id, move: row_for(:appoint, post) })
+  _ = tx.insert_all(access.editable_moves(staff, id), rows)
+  revised.revision
 }
 
 fn withdraw_move(staff: Staff, edit tx: Tx, id: Int, move_id: Int) -> Revised {

@@ -10,6 +10,8 @@ pub data Moves {
   released: Set<MemberId> = Set(),
 }
 
+pub fn Moves.count(self) -> Int { @appointed.size + @removed.size + @released.size }
+
 // Why a post ends. The first two are what a move asked for, and the others follow automatically.
 pub type Reason = removed | released | chair_replaced | made_member | left_committee
 pub Reason is Json

@@ -126,6 +126,12 @@ pub fn send_publish(draft: Int, revision: Int = 1) -> Reply {
   whip().post("/drafts/{draft}/publish", json.object().put("revision", revision).finish())
 }
 
+// `options` is more of the body's fields, as in `"preview":true`.
+pub fn send_fill(draft: Int, revision: Int = 1, options: Str = "") -> Reply {
+  comma = if options.is_empty() { "" } else { "," }
+  whip().post("/drafts/{draft}/fill", "\{\"revision\":{revision}{comma}{options}}")
+}
+
 pub fn prefer(member_id: Int, committee_ids: [Int]) -> Reply {
   body = json.object().put("committee_ids", committee_ids).finish()
   whip().put("/members/{member_id}/preferences", body)

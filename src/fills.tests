@@ -1,0 +1,207 @@
+import server/scenarios { Reply }
+import ./scenes {
+  add_to_office, ann, appoint, bo, cy, di, draft_of, finance, health, new_draft, release, remove,
+  send_fill, send_publish, sign_in, stage, tax, whip, with_rows,
+}
+
+with scenarios
+
+const ed = 6
+
+// Ann chairs Finance and sits on Tax. Bo has Finance's other place, and Cy is its substitute. The
+// scene is given a draft that releases Ann.
+fn with_promotion(scene: fn(Int)) {
+  with_rows(
+    """
+      insert into account (name, role) select unnest(array['Ann', 'Bo', 'Cy', 'Di', 'Ed']), 'member';
+      insert into member values (2, 3), (3, 3), (4, 3), (5, 3), (6, 3);
+      insert into committee (name, parent_id, places, substitute_places)
+      values ('Finance', null, 2, 1), ('Tax', 1, 1, 0), ('Health', null, 2, 0);
+      insert into post values
+        (1, 2, 'member'), (1, 2, 'chair'), (2, 2, 'member'), (1, 3, 'member'), (1, 4, 'substitute');
+      insert into preference values (2, 1, 1), (4, 1, 1), (5, 3, 1), (5, 1, 2), (6, 3, 1), (6, 1, 2)
+      """,
+    () => scene(draft_of([release(ann)])),
+  )
+}
+
+fn given(member_id: Int, committee_id: Int, kind: Str, rank: Int?) -> Text {
+  shown = if rank is some(number) { "{number}" } else { "null" }
+  "\{\"member_id\":{member_id},\"committee_id\":{committee_id},\"kind\":\"{kind}\",\"rank\":{shown}}"
+}
+
+fn left_open(committee_id: Int, kind: Str, open_places: Int) -> Text {
+  "\{\"committee_id\":{committee_id},\"kind\":\"{kind}\",\"open_places\":{open_places}}"
+}
+
+fn expect_fill(reply: Reply, revision: Int, appointed: [Text], unfilled: [Text] = []) {
+  expect reply.status() == 200 and reply.int_at("revision") == revision
+  expect reply.json_at("appointed") == "[{appointed.join(",")}]"
+  expect reply.json_at("unfilled") == "[{unfilled.join(",")}]"
+}
+
+// The draft's revision, and how many moves it has.
+fn state_of(draft: Int) -> (Int, Int) {
+  (
+    whip().get("/drafts/{draft}").int_at("revision"),
+    whip().get("/drafts/{draft}/moves").int_at("items.size"),
+  )
+}
+
+fn successors() -> List<Text> {
+  [
+    given(bo, finance, "chair", none),
+    given(cy, finance, "member", 1),
+    given(cy, tax, "member", none),
+    given(di, finance, "substitute", 2),
+  ]
+}
+
+test "a fill finishes a promotion, and a second finds nothing to do" {
+  with_promotion(draft => {
+    expect_fill(send_fill(draft), revision: 2, successors())
+    expect state_of(draft) == (2, 5)
+    expect whip().get("/drafts/{draft}/review").json_at("problems") == "[]"
+
+    expect_fill(send_fill(draft, revision: 2), revision: 2, [])
+    expect state_of(draft) == (2, 5)
+  })
+}
+
+test "a preview shows the same appointments, and saves nothing" {
+  with_promotion(draft => {
+    expect_fill(send_fill(draft, options: `"preview":true`), revision: 1, successors())
+    expect state_of(draft) == (1, 1)
+  })
+}
+
+test "those who are passed over get nothing, and keep what they have" {
+  with_promotion(draft => {
+    expect_fill(send_fill(draft, options: "\"passed_over\":[{bo},{cy}]"), revision: 2, [
+      given(di, finance, "member", 2),
+      given(di, finance, "chair", 2),
+      given(di, tax, "member", none),
+    ])
+    expect send_publish(draft, revision: 2).status() == 200
+    expect scenes.posts_of(cy) == ["substitute of {finance}"]
+  })
+}
+
+test "the scope `all` fills every place and chair" {
+  with_promotion(draft => {
+    expect_fill(send_fill(draft, options: `"scope":"all"`), revision: 2, [
+      given(bo, finance, "chair", none),
+      given(di, health, "member", 1),
+      given(di, health, "chair", 1),
+      given(ed, health, "member", 1),
+      given(cy, finance, "member", 1),
+      given(cy, tax, "member", none),
+      given(cy, tax, "chair", none),
+      given(ed, finance, "substitute", 2),
+    ])
+  })
+}
+
+test "a substitute at their limit still moves up, and what nobody can take is listed" {
+  with_promotion(draft => {
+    for id in [bo, cy] { _ = whip().patch("/members/{id}", `{"workload_limit":1}`) }
+    expect_fill(
+      send_fill(draft),
+      revision: 2,
+      [given(cy, finance, "member", 1), given(di, finance, "substitute", 2)],
+      [left_open(finance, "chair", 1), left_open(tax, "member", 1)],
+    )
+  })
+}
+
+test "a chair isn't given back to the member whom the draft removes from it" {
+  with_promotion(_ => {
+    draft = draft_of([remove(ann, finance, "chair")])
+    expect_fill(send_fill(draft), revision: 2, [given(bo, finance, "chair", none)])
+  })
+}
+
+test "a filled draft is published at its new revision, and its added moves overtake a rival" {
+  with_promotion(draft => {
+    rival = draft_of([appoint(di, health)])
+    _ = send_fill(draft)
+    expect send_publish(draft, revision: 1).text_at("code") == "revised"
+    expect send_publish(draft, revision: 2).json_at("overtaken") == "[{rival}]"
+
+    notice = whip().get("/notices?member_id={cy}")
+    expect notice.int_at("items.0.gained.size") == 2
+    expect notice.json_at("items.0.lost")
+      == `[{"post":{"committee_id":1,"member_id":4,"kind":"substitute"},"reason":"made_member"}]`
+
+    // These come before `revised`.
+    for revision in [1, 2] {
+      expect_refusal(draft, revision, 409, "published")
+      expect_refusal(rival, revision, 409, "overtaken")
+    }
+  })
+}
+
+// A fill and its preview are both refused, and save nothing.
+fn expect_refusal(
+  draft: Int,
+  revision: Int,
+  status: Int,
+  code: Str,
+  options: Str = `"scope":"opened"`,
+) {
+  at_first = state_of(draft)
+  for preview in [false, true] {
+    reply = send_fill(draft, revision, "{options},\"preview\":{preview}")
+    expect reply.status() == status and reply.text_at("code") == code
+  }
+
+  expect state_of(draft) == at_first
+}
+
+test "a fill is refused for an old revision, an unknown member or a problem" {
+  with_promotion(draft => {
+    expect_refusal(draft, 0, 409, "revised")
+    expect_refusal(draft, 1, 400, "unknown_member", `"passed_over":[999]`)
+    expect_refusal(draft, 1, 400, "unknown_member", `"passed_over":[2,1]`)  // 1 is the admin's.
+    expect send_fill(draft, options: `"scope":"some"`).status() == 400
+    expect whip().post("/drafts/{draft}/fill", "\{}").status() == 400
+    expect send_fill(99).status() == 404
+
+    _ = stage(draft, [appoint(di, health, "chair")])
+    expect_refusal(draft, 2, 409, "has_problems")
+    expect_refusal(draft, 1, 409, "revised")
+    expect_refusal(draft, 1, 409, "revised", `"passed_over":[999]`)
+    expect_refusal(draft, 2, 400, "unknown_member", `"passed_over":[999]`)
+    expect state_of(draft) == (2, 2)
+  })
+}
+
+test "staff may fill a draft, and a member may not" {
+  with_promotion(draft => {
+    (member, clerk) = (sign_in("Bo", bo), add_to_office("Clerk", "staff"))
+    for id in [draft, 99] {
+      expect member.post("/drafts/{id}/fill", `{"revision":1}`).status() == 403
+    }
+
+    expect_fill(clerk.post("/drafts/{draft}/fill", `{"revision":1}`), revision: 2, successors())
+  })
+}
+
+test "an empty draft can be filled, and the added moves withdrawn" {
+  with_promotion(_ => {
+    draft = new_draft()
+    expect_fill(send_fill(draft, revision: 0), revision: 0, [])
+    expect_fill(
+      send_fill(draft, revision: 0, "\"scope\":\"all\",\"passed_over\":[{di},{di}]"),
+      revision: 1,
+      [given(ed, health, "member", 1), given(ed, health, "chair", 1)],
+      [left_open(tax, "chair", 1), left_open(health, "member", 1)],
+    )
+
+    listed = whip().get("/drafts/{draft}/moves")
+    expect listed.json_at("items.1")
+      == `{"id":3,"action":"appoint","member_id":6,"committee_id":3,"kind":"chair"}`
+    expect whip().delete("/drafts/{draft}/moves/3").status() == 200
+    expect state_of(draft) == (2, 1)
+  })
+}
