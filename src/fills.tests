@@ -1,3 +1,4 @@
+import tasks
 import server/scenarios { Reply }
 import ./scenes {
   add_to_office, ann, appoint, bo, cy, di, draft_of, finance, health, new_draft, release, remove,
@@ -203,5 +204,76 @@ test "an empty draft can be filled, and the added moves withdrawn" {
       == `{"id":3,"action":"appoint","member_id":6,"committee_id":3,"kind":"chair"}`
     expect whip().delete("/drafts/{draft}/moves/3").status() == 200
     expect state_of(draft) == (2, 1)
+  })
+}
+
+test "whatever fails, a fill is saved whole under one revision, or not at all" {
+  set_time_limit(5m)
+  with_promotion(draft => {
+    reply = simulate(() => send_fill(draft))
+    is_done = state_of(draft) == (2, 5)
+    expect is_done or state_of(draft) == (1, 1) and reply.end is not :status(200)
+
+    expect send_fill(draft).status() == if is_done { 409 } else { 200 }
+    expect state_of(draft) == (2, 5)
+  })
+}
+
+test "when two fills are sent at once, only one is saved" {
+  with_promotion(draft => {
+    (opened, all) = simulate(
+      only: [],
+      () => tasks.all(() => send_fill(draft), () => send_fill(draft, options: `"scope":"all"`)),
+    )
+    (loser, moves) = if opened.status() == 200 { (all, 5) } else { (opened, 9) }
+    expect loser.status() == 409 and loser.text_at("code") == "revised"
+    expect state_of(draft) == (2, moves)
+  })
+}
+
+test "a move that's added during a fill comes after it, or stops it" {
+  with_promotion(draft => {
+    (filled, staged) = simulate(
+      only: [],
+      () => tasks.all(
+        () => send_fill(draft).status(),
+        () => stage(draft, [appoint(ed, finance)]).int_at("revision"),
+      ),
+    )
+    expect (filled, staged, state_of(draft)) is (200, 3, (3, 6)) | (409, 2, (2, 2))
+  })
+}
+
+test "a fill during a publication is never lost or published unseen" {
+  with_promotion(draft => {
+    (filled, published) = simulate(
+      only: [],
+      () => tasks.all(() => send_fill(draft).status(), () => send_publish(draft).status()),
+    )
+    expect (filled, published, state_of(draft)) is (200, 409, (2, 5)) | (409, 200, (1, 1))
+    expect scenes.posts_of(di).is_empty()
+  })
+}
+
+// Only the fill's appointment of Di brings the two into conflict.
+test "a rival's publication overtakes a fill that it missed by a moment, or is seen by it" {
+  with_promotion(draft => {
+    _ = whip().patch("/members/{di}", `{"workload_limit":1}`)
+    rival = draft_of([appoint(di, health)])
+    (filled, published) =
+      simulate(only: [], () => tasks.all(() => send_fill(draft), () => send_publish(rival)))
+    expect (filled.int_at("appointed.3.member_id"), published.int_at("overtaken.size"))
+      == if whip().get("/drafts/{draft}").text_at("status") == "open" { (ed, 0) } else { (di, 1) }
+  })
+}
+
+test "a fill that's retried under the same key gets the first reply" {
+  with_promotion(draft => {
+    client = whip().with_header("idempotency-key", "k")
+    for _ in 0..2 {
+      expect_fill(client.post("/drafts/{draft}/fill", `{"revision":1}`), revision: 2, successors())
+    }
+
+    expect state_of(draft) == (2, 5)
   })
 }

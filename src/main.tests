@@ -5,8 +5,8 @@ import server/request_search
 import server/scenarios { Reply, TestClient, anonymous, fill_in_path, served_routes }
 import server/test_db
 import ./scenes {
-  add_to_office, ann, appoint, di, draft_of, finance, health, new_member, release, send_publish,
-  sign_in, tax, whip, with_chamber, with_rows,
+  add_to_office, ann, appoint, di, draft_of, finance, health, new_member, release, send_fill,
+  send_publish, sign_in, tax, whip, with_chamber, with_rows,
 }
 
 with scenarios
@@ -36,6 +36,7 @@ fn set_up_member(name: Str) -> Customer {
   draft = draft_of([release(id), appoint(id, finance, "chair")])
   move_id = whip().get("/drafts/{draft}/moves").int_at("items.0.id")
   _ = whip().delete("/drafts/{draft}/moves/{move_id}")
+  _ = send_fill(draft, revision: 2)
 
   clerk = add_to_office("Clerk", "staff")
   Customer {
@@ -90,12 +91,13 @@ const draft_tables: [Sql] = [
 fn rows_of(tables: [Sql]) -> List<List<List<Text?>>> { tables.map(query => test_db.rows(query)) }
 
 // Each of these works only once, so the access test can't run its queries around it.
-type Write = add_move | withdraw_move | publish
+type Write = add_move | withdraw_move | fill | publish
 
 fn Write.send(self, client: TestClient, draft: Int) -> Reply {
   match self {
     :add_move => client.post("/drafts/{draft}/moves", "\{\"moves\":[{release(ann)}]}")
     :withdraw_move => client.delete("/drafts/{draft}/moves/1")
+    :fill => client.post("/drafts/{draft}/fill", `{"revision":1,"scope":"all"}`)
     :publish => client.post("/drafts/{draft}/publish", `{"revision":1}`)
   }
 }

@@ -5,7 +5,7 @@ import server/scenarios { Reply, TestClient }
 import server/two_worlds
 import ./scenes {
   add_to_office, ann, appoint, bo, cy, di, draft_of, finance, health, new_draft, prefer, release,
-  remove, send_publish, sign_in, stage, whip, with_chamber,
+  remove, send_fill, send_publish, sign_in, stage, whip, with_chamber,
 }
 
 with scenarios
@@ -31,7 +31,7 @@ fn copy_of(draft: Int) -> Reply {
   whip().post("/drafts", json.object().put("title", "Again").put("copy_of", draft).finish())
 }
 
-type Work = copied | reviewed | withdrawn | discarded | refused
+type Work = copied | reviewed | filled | withdrawn | discarded | refused
 
 // It has a problem, since Finance is full, and its first move has the id 1.
 fn unfinished_draft() -> Int {
@@ -49,6 +49,11 @@ fn do_work(work: Work, draft: Int) -> Reply {
       _ = with_status(200, whip().get("/drafts/{id}/suggestions"))
       with_status(200, whip().get("/drafts/{id}/review"))
     }
+    :filled => {
+      id = draft_of([release(ann)])
+      expect send_fill(id, options: `"preview":true`).int_at("appointed.size") == 3
+      with_status(200, send_fill(id))
+    }
     :refused => {
       (id, idle) = (copy_of(draft).int_at("id"), draft_of([appoint(cy, health)]))
       expect send_publish(id, revision: 0).text_at("code") == "has_problems"
@@ -60,9 +65,15 @@ fn do_work(work: Work, draft: Int) -> Reply {
   }
 }
 
-// two_worlds can't make this request up by itself.
+// two_worlds can't make these requests up by itself.
 fn try_withdrawing(clients: [TestClient], draft: Int, move_id: Int) {
   for client in clients { _ = client.delete("/drafts/{draft}/moves/{move_id}") }
+}
+
+fn try_filling(clients: [TestClient], draft: Int, revision: Int) {
+  for client in clients {
+    _ = client.post("/drafts/{draft}/fill", "\{\"revision\":{revision}}")
+  }
 }
 
 fn with_status(status: Int, take reply: Reply) -> Reply {
@@ -79,6 +90,7 @@ test "members can't tell what the office does with a draft, even from later noti
     members = outsiders()
     _ = worlds.secretly(owner: whip(), outsiders: members, () => do_work(work, draft))
     try_withdrawing(members, draft, 1)
+    try_filling(members, draft, revision: 1)
     expect send_publish(later).status() == 200
   })
 }
@@ -97,6 +109,7 @@ test "members can't tell that a publication overtook a rival, or that the whip t
     })
 
     try_withdrawing(members, added.int_at("id"), 3)
+    try_filling(members, added.int_at("id"), revision: 0)
 
     expect send_publish(later).status() == 200
   })
@@ -110,12 +123,15 @@ test "members can't tell which of two drafts with the same result was published"
       add_to_office("Sam", "staff").post("/drafts", `{"title":"Second thoughts"}`).int_at("id")
     _ = stage(reworked, [release(ann), appoint(cy, health), appoint(di, health)])
     _ = with_status(200, whip().delete("/drafts/{reworked}/moves/2"))
+    members = outsiders()
     _ = worlds.secretly_either(
       owner: whip(),
-      outsiders: outsiders(),
+      outsiders: members,
       () => with_status(200, send_publish(plain)),
       () => with_status(200, send_publish(reworked, revision: 2)),
     )
+
+    try_filling(members, plain, revision: 1)
   })
 }
 
