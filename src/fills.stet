@@ -14,7 +14,8 @@ import ./posts
 import ./preferences
 
 pub fn add_routes(edit router: http.Router<Bearer>) {
-  router.with(posts.whole_chamber, group => group.change("POST /drafts/:id/fill", fill))
+  // The longest fill computes for over a second, which is too near `posts.whole_chamber`'s limit.
+  router.with(http.Options { cpu: 10s }, group => group.change("POST /drafts/:id/fill", fill))
 }
 
 data Request is Json {

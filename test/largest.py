@@ -1,14 +1,11 @@
 #!/usr/bin/env python3
 # Fills the chamber to its limits, and sends each route its largest request.
-import contextlib
 import os
 import sys
-import threading
 import time
-from concurrent.futures import ThreadPoolExecutor
 
 sys.path.insert(0, os.path.join(os.path.dirname(os.path.abspath(__file__)), "lib"))
-from service import appoint, release, running
+from service import appoint, meanwhile, release, running
 
 MEMBERS, COMMITTEES, WORKLOAD, MOVES, OPEN_DRAFTS, CHOICES = 2000, 500, 30, 10_000, 100, 50
 
@@ -24,28 +21,6 @@ def refusal(method, path, body):
     status, reply = server.call(method, path, body)
     assert status == 409, (status, reply)
     return reply["code"]
-
-
-@contextlib.contextmanager
-def meanwhile(*writes):
-    """Repeats each write twice a second until the block ends, and passes it a count."""
-    is_over = threading.Event()
-
-    def repeat(write):
-        count = 0
-        while not is_over.wait(0.5):
-            status, reply = write(count)
-            assert status < 300 or reply.get("code") == "overtaken", (status, reply)
-            count += 1
-
-    with ThreadPoolExecutor(len(writes)) as pool:
-        writers = [pool.submit(repeat, write) for write in writes]
-        try:
-            yield
-        finally:
-            is_over.set()
-        for writer in writers:
-            writer.result()
 
 
 with running() as server:
@@ -80,6 +55,10 @@ with running() as server:
     freeing = server.draft_of([{**appoint(member, parents[0]), "action": "remove"} for member in members])
     vacancies = timed("GET", f"/drafts/{freeing}/suggestions")["vacancies"]
     assert sum(len(vacancy["candidates"]) for vacancy in vacancies) == MEMBERS * CHOICES * 2
+
+    # Each of them has lost a subcommittee's place too, so there's room for two posts.
+    preview = timed("POST", f"/drafts/{freeing}/fill", {"revision": 1, "scope": "all", "preview": True})
+    assert len(preview["appointed"]) == MEMBERS * 2
 
     start = time.monotonic()
     for _ in range(OPEN_DRAFTS - 2):

@@ -5,7 +5,9 @@ import json
 import os
 import socket
 import subprocess
+import threading
 import time
+from concurrent.futures import ThreadPoolExecutor
 
 WHIP = "the-whips-token-for-tests"
 
@@ -59,6 +61,28 @@ def running(port_offset=0):
 def is_listening(port):
     with socket.socket() as probe:
         return probe.connect_ex(("127.0.0.1", port)) == 0
+
+
+@contextlib.contextmanager
+def meanwhile(*writes):
+    """Repeats each write twice a second until the block ends, and passes it a count."""
+    is_over = threading.Event()
+
+    def repeat(write):
+        count = 0
+        while not is_over.wait(0.5):
+            status, reply = write(count)
+            assert status < 300 or reply.get("code") == "overtaken", (status, reply)
+            count += 1
+
+    with ThreadPoolExecutor(len(writes)) as pool:
+        writers = [pool.submit(repeat, write) for write in writes]
+        try:
+            yield
+        finally:
+            is_over.set()
+        for writer in writers:
+            writer.result()
 
 
 def appoint(member, committee, kind="member"):
