@@ -3,8 +3,8 @@ import json { Json }
 import ./chamber { Arrangement, Chamber, CommitteeId, Kind, MemberId, Post }
 import ./plans { Plan }
 import ./reshuffle { Moves }
-import ./rules
-import ./vacancies
+import ./rules { sits_on }
+import ./vacancies { is_eligible, room, workload_of }
 
 // `opened` goes back up to the published numbers, and `all` up to the chamber's places.
 pub type Scope = opened | all
@@ -23,38 +23,135 @@ pub fn Appointment.post(self) -> Post {
 }
 
 pub data Unfilled is Json { committee_id: CommitteeId, kind: Kind, open_places: Int }
-pub data Fill { appointed: List<Appointment>, unfilled: List<Unfilled> }
 
-// `plan` is what `moves` lead to, and has no problems.
-pub fn fill(plan: Plan, moves: Moves, terms: Terms) -> Fill {
+// A draft with the appointments that have been chosen so far. `plan` and `staged` are the draft as
+// it was, and `moves` and `posts` as it now stands.
+pub type Filling {
+  pub readonly plan: Plan,
+  pub readonly staged: Moves,
+  pub readonly terms: Terms,
+  pub readonly appointed: List<Appointment>,
+  moves: Moves,
+  posts: Arrangement,
+  open_places: Map<(CommitteeId, Kind), Int>,
+  workloads: Map<MemberId, Int>,
+}
+  // It keeps its earlier moves, and adds these appointments. None is about the same post as another
+  // move.
+  claim adds_appointments(@staged, @moves, @appointed)
+  claim @appointed.all_distinct(given => given.post())
+  claim every given in @appointed {
+    not @staged.appointed.has(given.post()) and not @staged.removed.has(given.post())
+  }
+
+  claim @moves.lead_to(@plan.chamber, @plan.before, @posts)
+  claim rules.is_allowed(@plan.chamber, @posts) and @plan.before.has_all(@staged.removed)
+
+  // Nobody loses a post, except a substitute who moves up.
+  claim every post in @plan.after {
+    @posts.has(post)
+      or post.kind == :substitute and sits_on(@posts, post.member_id, post.committee_id)
+  }
+
+  // Nobody is given a post if they're passed over, or put on a full committee that they didn't
+  // list.
+  claim every given in @appointed {
+    is_permitted(@plan.chamber, @terms, given.post())
+      and given.rank == @terms.ranks.get((given.member_id, given.committee_id))
+  }
+
+  claim every id: CommitteeId, kind: Kind {
+    (@open_places.get((id, kind)) else 0) == room_in_scope(@plan, @terms.scope, @posts, id, kind)
+  }
+
+  claim every id: MemberId { (@workloads.get(id) else 0) == workload_of(@posts, id) }
+
+pub fn fill(take plan: Plan, take staged: Moves, take terms: Terms) -> Filling {
+  proved require staged.lead_to(plan.chamber, plan.before, plan.after)
+  proved require plan.problems.is_empty() and plan.before.has_all(staged.removed)
+  claim identical((result.plan, result.staged, result.terms), (old plan, old staged, old terms))
+
   var draft = Filling {
-    chamber: plan.chamber,
-    terms,
-    moves,
+    appointed: [],
+    moves: staged,
     posts: plan.after,
     open_places: count_open_places(plan, terms.scope),
     workloads: rules.count_workloads(plan.after),
-    appointed: [],
+    plan,
+    staged,
+    terms,
   }
 
   for stage in Stage.all { draft.fill_stage(stage) }
+  draft
+}
 
-  var unfilled = draft.open_places.filter_map(((committee_id, kind), open_places) => {
+// A filled draft's review lists no problems, and gives the posts that the claims above are about.
+pub proof fn a_filled_draft_has_no_problems(draft: Filling, moves: Moves) {
+  require adds_appointments(draft.staged, moves, draft.appointed)
+  claim if plans.plan(draft.plan.chamber, draft.plan.before, moves) returns filled {
+    filled.problems.is_empty() and filled.after == draft.posts
+  }
+
+  if plans.plan(draft.plan.chamber, draft.plan.before, moves) returns filled {
+    prove every post: Post { moves.appointed.has(post) == draft.moves.appointed.has(post) }
+    prove every id: CommitteeId {
+      moves.appoints_chair_of(id) == draft.moves.appoints_chair_of(id)
+    }
+
+    prove every post: Post {
+      moves.ends(draft.plan.chamber, post) == draft.moves.ends(draft.plan.chamber, post)
+    }
+
+    prove every post: Post { filled.after.has(post) == draft.posts.has(post) }
+    vacancies.the_same_posts_are_allowed(draft.plan.chamber, draft.posts, filled.after)
+  }
+}
+
+pub fn Filling.unfilled(self) -> List<Unfilled> {
+  claim every left in result {
+    0 < left.open_places and left.open_places == @room(left.committee_id, left.kind)
+  }
+
+  claim every id: CommitteeId, kind: Kind {
+    @room(id, kind) <= 0 or any left in result { left.committee_id == id and left.kind == kind }
+  }
+
+  var unfilled = @open_places.filter_map(((committee_id, kind), open_places) => {
     if open_places > 0 { Unfilled { committee_id, kind, open_places } } else { none }
   })
 
   unfilled.sort_by(vacancy => (Int(vacancy.committee_id), Int(vacancy.kind)))
-  Fill { appointed: draft.appointed, unfilled }
+  unfilled
 }
 
 // A count is negative where the draft has gone past the published number.
 fn count_open_places(plan: Plan, scope: Scope) -> Map<(CommitteeId, Kind), Int> {
+  claim every id: CommitteeId, kind: Kind {
+    (result.get((id, kind)) else 0) == room_in_scope(plan, scope, plan.after, id, kind)
+  }
+
   (published, filled) = (rules.count_filled(plan.before), rules.count_filled(plan.after))
   var open_places = Map<(CommitteeId, Kind), Int>()
   for id, committee in plan.chamber.committees {
-    for kind in Kind.all {
+    invariant every seen: CommitteeId, kind: Kind {
+      (open_places.get((seen, kind)) else 0)
+        == if _rest.has(seen) { 0 } else { room_in_scope(plan, scope, plan.after, seen, kind) }
+    }
+
+    spec earlier = open_places
+    for done, kind in Kind.all {
+      invariant every seen: CommitteeId, of: Kind {
+        (open_places.get((seen, of)) else 0)
+          == if seen == id and Int(of) < done {
+            room_in_scope(plan, scope, plan.after, seen, of)
+          } else {
+            earlier.get((seen, of)) else 0
+          }
+      }
+
       wanted = match scope {
-        :opened => published.get((id, kind)) else 0
+        :opened => min(published.get((id, kind)) else 0, committee.places_for(kind))
         :all => committee.places_for(kind)
       }
 
@@ -67,26 +164,17 @@ fn count_open_places(plan: Plan, scope: Scope) -> Map<(CommitteeId, Kind), Int> 
 
 // ## Who may be given a post
 
-// A draft with the appointments that have been chosen so far.
-type Filling {
-  chamber: Chamber,
-  terms: Terms,
-  moves: Moves,
-  posts: Arrangement,
-  open_places: Map<(CommitteeId, Kind), Int>,
-  workloads: Map<MemberId, Int>,
-  appointed: List<Appointment>,
-}
-
 fn Filling.may_give(self, post: Post) -> Bool {
+  claim result == @is_available(post)
+
   (@open_places.get((post.committee_id, post.kind)) else 0) > 0
     and not @terms.passed_over.has(post.member_id)
     and (post.kind is :chair or @is_subcommittee(post.committee_id) or @rank_for(post) is not none)
-    and vacancies.could_take(@chamber, @posts, @moves, post, @workload(post.member_id))
+    and vacancies.could_take(@plan.chamber, @posts, @moves, post, @workload(post.member_id))
 }
 
 fn Filling.is_subcommittee(self, id: CommitteeId) -> Bool {
-  @chamber.committee(id).parent_id is not none
+  @plan.chamber.committee(id).parent_id is not none
 }
 
 fn Filling.rank_for(self, post: Post) -> Int? {
@@ -101,6 +189,10 @@ fn Filling.appointment_to(self, post: Post) -> Appointment {
 }
 
 fn Filling.give(edit self, post: Post) {
+  proved require @is_available(post)
+  claim @has_same_inputs(old self)
+
+  spec was = self
   @appointed.push(@appointment_to(post))
   @moves.appointed.add(post)
   @posts.add(post)
@@ -113,6 +205,10 @@ fn Filling.give(edit self, post: Post) {
   } else {
     @workloads.increment(post.member_id)
   }
+
+  proof vacancies.taking_it_up_is_safe(
+    @plan.chamber, @plan.before, was.posts, @posts, was.moves, @moves, post,
+  )
 }
 
 // ## The order
@@ -148,7 +244,9 @@ fn comes_first(a: Bid, b: Bid) -> Bool { a.key() < b.key() }
 // The queue has each member's best bid, as it was when it was queued. It can only have got worse
 // since, so the one at the front wins if it still stands, and otherwise is queued again.
 fn Filling.fill_stage(edit self, stage: Stage) {
-  members = @chamber.workload_limits.keys()
+  claim @has_same_inputs(old self)
+
+  members = @plan.chamber.workload_limits.keys()
   offers = Map.of(members, id => (id, @offers_to(id, stage)))
   var queue = Heap.of(offers.filter_map((_, own) => @best_bid(own)), comes_first)
   while queue.pop(comes_first) is some(queued) {
@@ -161,7 +259,7 @@ fn Filling.fill_stage(edit self, stage: Stage) {
 
 // The posts of this stage that the member may be given now, best first.
 fn Filling.offers_to(self, member_id: MemberId, stage: Stage) -> List<Appointment> {
-  var offers = @chamber.committees.filter_map((committee_id, _) => {
+  var offers = @plan.chamber.committees.filter_map((committee_id, _) => {
     post = Post { committee_id, member_id, kind: stage.kind }
     if @stage_of(post) == stage and @may_give(post) { @appointment_to(post) } else { none }
   })
@@ -176,7 +274,62 @@ fn Filling.best_bid(self, offers: [Appointment]) -> Bid? {
 }
 
 fn Filling.accept(edit self, post: Post) {
+  proved require @is_available(post)
+  claim @has_same_inputs(old self)
+
   @give(post)
   chair = post.with_kind(:chair)
   if @may_give(chair) { @give(chair) }
+}
+
+// ## Terms for claims
+
+pub spec fn adds_appointments(moves: Moves, more: Moves, appointed: [Appointment]) -> Bool {
+  identical(more.removed, moves.removed)
+    and identical(more.released, moves.released)
+    and every post: Post {
+      more.appointed.has(post)
+        == (moves.appointed.has(post) or any given in appointed { given.post() == post })
+    }
+}
+
+spec fn Filling.has_same_inputs(self, other: Filling) -> Bool {
+  identical(@plan, other.plan)
+    and identical(@staged, other.staged)
+    and identical(@terms, other.terms)
+}
+
+// How many more posts of this kind the committee is to be given, if `posts` are held.
+spec fn room_in_scope(
+  plan: Plan,
+  scope: Scope,
+  posts: Arrangement,
+  id: CommitteeId,
+  kind: Kind,
+) -> Int {
+  if scope == :all or not plan.chamber.committees.has(id) {
+    return room(plan.chamber, posts, id, kind)
+  }
+
+  published = plan.before.count(post => post.committee_id == id and post.kind == kind)
+  filled = posts.count(post => post.committee_id == id and post.kind == kind)
+  min(published - filled, room(plan.chamber, posts, id, kind))
+}
+
+pub spec fn Filling.room(self, id: CommitteeId, kind: Kind) -> Int {
+  room_in_scope(@plan, @terms.scope, @posts, id, kind)
+}
+
+spec fn is_permitted(chamber: Chamber, terms: Terms, post: Post) -> Bool {
+  not terms.passed_over.has(post.member_id)
+    and (terms.ranks.has((post.member_id, post.committee_id))
+      or post.kind == :chair
+      or chamber.committees.get(post.committee_id)?.parent_id is not none)
+}
+
+// Whether the post is a vacancy in scope, paired with a member who may be given it.
+pub spec fn Filling.is_available(self, post: Post) -> Bool {
+  @room(post.committee_id, post.kind) > 0
+    and is_permitted(@plan.chamber, @terms, post)
+    and is_eligible(@plan.chamber, @posts, @moves, post)
 }

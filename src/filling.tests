@@ -4,6 +4,13 @@ import ./chamber { Committee, Preference }
 
 data Case { chamber: Chamber, before: Arrangement, moves: Moves, terms: Terms }
 
+data Fill { appointed: List<Appointment>, unfilled: List<Unfilled> }
+
+fn Case.fill(self, moves: Moves) -> Fill {
+  filled = fill(@plan(moves), moves, @terms)
+  Fill { appointed: filled.appointed, unfilled: filled.unfilled() }
+}
+
 fn Case.plan(self, moves: Moves) -> Plan { plans.plan(@chamber, @before, moves) }
 
 fn with_appointment(moves: Moves, post: Post) -> Moves {
@@ -158,7 +165,7 @@ test "a fill makes the same appointments as the model, in the same order" (seed:
   var rng = random.new(seed)
   for _ in 0..20 {
     case = random_case(edit rng)
-    expect fill(case.plan(case.moves), case.moves, case.terms) == case.slow_fill()
+    expect case.fill(case.moves) == case.slow_fill()
   }
 }
 
@@ -167,7 +174,7 @@ test "a fill harms nobody, and a second one finds nothing to do" (seed: u64) {
   for _ in 0..20 {
     case = random_case(edit rng)
     first = case.plan(case.moves)
-    result = fill(first, case.moves, case.terms)
+    result = case.fill(case.moves)
 
     var moves = copy case.moves
     for appointment in result.appointed {
@@ -189,6 +196,6 @@ test "a fill harms nobody, and a second one finds nothing to do" (seed: u64) {
         or case.terms.ranks.has((gained.member_id, gained.committee_id))
     }
 
-    expect fill(filled, moves, case.terms) == Fill { appointed: [], unfilled: result.unfilled }
+    expect case.fill(moves) == Fill { appointed: [], unfilled: result.unfilled }
   }
 }

@@ -48,7 +48,8 @@ fn fill(staff: Staff, edit tx: Tx, id: Int, request: Request) -> Filled {
     wish => ((wish.member_id, wish.committee_id), wish.rank),
   )
   terms = Terms { scope: request.scope, passed_over: Set.of(request.passed_over), ranks }
-  filling.Fill { appointed, unfilled } = filling.fill(plan, staged, terms)
+  filled = filling.fill(plan, staged, terms)
+  appointed = filled.appointed
   moves.require_room(staged.count(), appointed.size)
 
   revision = if request.preview or appointed.is_empty() {
@@ -57,5 +58,5 @@ fn fill(staff: Staff, edit tx: Tx, id: Int, request: Request) -> Filled {
     moves.add_appointments(staff, edit tx, id, appointed.map(appointment => appointment.post()))
   }
 
-  Filled { revision, appointed, unfilled }
+  Filled { revision, appointed, unfilled: filled.unfilled() }
 }

@@ -178,7 +178,7 @@ pub proof fn a_candidate_can_be_appointed(
 // ## Terms for claims
 
 // How many more posts of this kind the committee has places for, once the draft is published.
-spec fn room(chamber: Chamber, posts: Arrangement, id: CommitteeId, kind: Kind) -> Int {
+pub spec fn room(chamber: Chamber, posts: Arrangement, id: CommitteeId, kind: Kind) -> Int {
   committee = chamber.committees.get(id) else return 0
   filled = posts.count(post => post.committee_id == id and post.kind == kind)
   match kind {
@@ -188,7 +188,7 @@ spec fn room(chamber: Chamber, posts: Arrangement, id: CommitteeId, kind: Kind) 
   }
 }
 
-spec fn workload_of(posts: Arrangement, id: MemberId) -> Int {
+pub spec fn workload_of(posts: Arrangement, id: MemberId) -> Int {
   posts.count(post => post.member_id == id)
 }
 
@@ -265,7 +265,7 @@ spec fn may_precede(a: Candidate, b: Candidate) -> Bool {
 
 // Whether the member could be given the post, if it had room. A substitute who is made a member
 // gives up the one post for the other.
-spec fn is_eligible(chamber: Chamber, posts: Arrangement, moves: Moves, post: Post) -> Bool {
+pub spec fn is_eligible(chamber: Chamber, posts: Arrangement, moves: Moves, post: Post) -> Bool {
   limit = chamber.workload_limits.get(post.member_id) else return false
   (place, substitute) = (Post { ..post, kind: :member }, Post { ..post, kind: :substitute })
   gives_one_up = post.kind == :member and posts.has(substitute)
@@ -281,12 +281,12 @@ spec fn is_eligible(chamber: Chamber, posts: Arrangement, moves: Moves, post: Po
     }
 }
 
-spec fn is_offered(chamber: Chamber, posts: Arrangement, moves: Moves, post: Post) -> Bool {
+pub spec fn is_offered(chamber: Chamber, posts: Arrangement, moves: Moves, post: Post) -> Bool {
   room(chamber, posts, post.committee_id, post.kind) > 0
     and is_eligible(chamber, posts, moves, post)
 }
 
-spec fn is_taken_up(was: Arrangement, now: Arrangement, post: Post) -> Bool {
+pub spec fn is_taken_up(was: Arrangement, now: Arrangement, post: Post) -> Bool {
   every other: Post {
     now.has(other)
       == (other == post
@@ -295,7 +295,7 @@ spec fn is_taken_up(was: Arrangement, now: Arrangement, post: Post) -> Bool {
   }
 }
 
-spec fn adds_appointment(moves: Moves, more: Moves, post: Post) -> Bool {
+pub spec fn adds_appointment(moves: Moves, more: Moves, post: Post) -> Bool {
   identical(more.removed, moves.removed)
     and identical(more.released, moves.released)
     and every other: Post {

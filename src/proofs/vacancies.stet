@@ -108,3 +108,71 @@ proof fn takes_it_up(
     ends_the_same(chamber, moves, more, post, other)
   }
 }
+
+// The same, for code that works out the new arrangement by itself.
+pub proof fn taking_it_up_is_safe(
+  chamber: Chamber,
+  before: Arrangement,
+  was: Arrangement,
+  now: Arrangement,
+  moves: Moves,
+  more: Moves,
+  post: Post,
+) {
+  require adds_appointment(moves, more, post), is_offered(chamber, was, moves, post)
+  require moves.lead_to(chamber, before, was),
+    rules.is_allowed(chamber, was),
+    is_taken_up(was, now, post)
+  claim more.lead_to(chamber, before, now) and rules.is_allowed(chamber, now)
+
+  stays_allowed(chamber, was, moves, now, post)
+  prove if post.kind == :chair {
+    every held in was { not replaces(post, held) }
+  }
+
+  prove every other: Post {
+    if other != post {
+      now.has(other)
+        == (more.appointed.has(other) or before.has(other) and not more.ends(chamber, other))
+    }
+  } by {
+    ends_the_same(chamber, moves, more, post, other)
+  }
+}
+
+// A set's order doesn't matter to the rules.
+pub proof fn the_same_posts_are_allowed(chamber: Chamber, posts: Arrangement, same: Arrangement) {
+  require rules.is_allowed(chamber, posts), every post: Post { same.has(post) == posts.has(post) }
+  claim rules.is_allowed(chamber, same)
+
+  prove rules.fits_places(chamber, same) by {
+    prove every id, committee in chamber.committees {
+      same.count(held => held.committee_id == id and held.kind == :member) <= committee.places
+        and same.count(held => held.committee_id == id and held.kind == :substitute)
+          <= committee.substitute_places
+        and same.count(held => held.committee_id == id and held.kind == :chair) <= 1
+    } by {
+      count_of_subset(
+        same.keys(),
+        posts.keys(),
+        held => held.committee_id == id and held.kind == :member,
+      )
+      count_of_subset(
+        same.keys(),
+        posts.keys(),
+        held => held.committee_id == id and held.kind == :substitute,
+      )
+      count_of_subset(
+        same.keys(),
+        posts.keys(),
+        held => held.committee_id == id and held.kind == :chair,
+      )
+    }
+  }
+
+  prove every id: MemberId {
+    same.count(held => held.member_id == id) <= posts.count(held => held.member_id == id)
+  } by {
+    count_of_subset(same.keys(), posts.keys(), held => held.member_id == id)
+  }
+}
