@@ -1,7 +1,9 @@
 // Chooses the appointments that fill a draft's vacancies, one at a time and by a fixed order.
+part proofs/filling
+
 import json { Json }
 import ./chamber { Arrangement, Chamber, CommitteeId, Kind, MemberId, Post }
-import ./plans { Plan }
+import ./plans { Plan, has_two_levels }
 import ./reshuffle { Moves }
 import ./rules { sits_on }
 import ./vacancies { is_eligible, room, workload_of }
@@ -44,6 +46,7 @@ pub type Filling {
     not @staged.appointed.has(given.post()) and not @staged.removed.has(given.post())
   }
 
+  claim has_two_levels(@plan.chamber)
   claim @moves.lead_to(@plan.chamber, @plan.before, @posts)
   claim rules.is_allowed(@plan.chamber, @posts) and @plan.before.has_all(@staged.removed)
 
@@ -69,7 +72,20 @@ pub type Filling {
 pub fn fill(take plan: Plan, take staged: Moves, take terms: Terms) -> Filling {
   proved require staged.lead_to(plan.chamber, plan.before, plan.after)
   proved require plan.problems.is_empty() and plan.before.has_all(staged.removed)
+
+  // Subcommittees have none of their own, which the database ensures.
+  require plan.chamber.committees.all((_, committee) => {
+    if committee.parent_id is some(id) {
+      plan.chamber.committees.get(id)?.parent_id is none
+    } else {
+      true
+    }
+  })
+
   claim identical((result.plan, result.staged, result.terms), (old plan, old staged, old terms))
+
+  // No vacancy in scope is left that someone could still be given.
+  claim every post: Post { not result.is_available(post) }
 
   var draft = Filling {
     appointed: [],
@@ -82,7 +98,13 @@ pub fn fill(take plan: Plan, take staged: Moves, take terms: Terms) -> Filling {
     terms,
   }
 
-  for stage in Stage.all { draft.fill_stage(stage) }
+  spec first = draft
+  for done, stage in Stage.all {
+    invariant draft.has_same_inputs(first) and draft.has_finished(done)
+
+    draft.fill_stage(stage)
+  }
+
   draft
 }
 
@@ -189,8 +211,18 @@ fn Filling.appointment_to(self, post: Post) -> Appointment {
 }
 
 fn Filling.give(edit self, post: Post) {
-  proved require @is_available(post)
-  claim @has_same_inputs(old self)
+  // Each appointment is the first of all the pairs that are left.
+  proved require @is_next(post)
+
+  claim @appointed.map(given => given.post())
+    == (old @appointed).map(given => given.post()) + [post]
+  claim @has_same_inputs(old self) and @is_no_less_busy(old self)
+  claim every other: Post {
+    if @is_available(other) and not (old self).is_available(other) {
+      post.kind == :member
+        and (other == Post { ..post, kind: :chair } or @step(other) > @step(post))
+    }
+  }
 
   spec was = self
   @appointed.push(@appointment_to(post))
@@ -223,6 +255,8 @@ table Stage           | kind: Kind {
 }
 
 fn Filling.stage_of(self, post: Post) -> Stage {
+  claim Int(result) == @step(post)
+
   match post.kind {
     :chair => :chairs
     :member if @is_subcommittee(post.committee_id) => :subcommittee_places
@@ -244,21 +278,60 @@ fn comes_first(a: Bid, b: Bid) -> Bool { a.key() < b.key() }
 // The queue has each member's best bid, as it was when it was queued. It can only have got worse
 // since, so the one at the front wins if it still stands, and otherwise is queued again.
 fn Filling.fill_stage(edit self, stage: Stage) {
-  claim @has_same_inputs(old self)
+  proved require @has_finished(Int(stage))
+  claim @has_same_inputs(old self) and @has_finished(Int(stage) + 1)
 
-  members = @plan.chamber.workload_limits.keys()
-  offers = Map.of(members, id => (id, @offers_to(id, stage)))
-  var queue = Heap.of(offers.filter_map((_, own) => @best_bid(own)), comes_first)
+  var offers = Map<MemberId, List<Appointment>>(), queue = Heap<Bid>()
+  for id, _ in @plan.chamber.workload_limits {
+    invariant every seen, own in offers { @are_offers(own, seen, stage) }
+    invariant is_heap(queue.items(), comes_first)
+    invariant every post: Post {
+      if @is_pending(post, stage) and not _rest.has(post.member_id) {
+        @is_queued(queue.items(), post)
+      }
+    }
+
+    own = @offers_to(id, stage)
+    if @best_bid(own) is some(bid) { queue.push(bid, comes_first) }
+    offers[id] = own
+  }
+
   while queue.pop(comes_first) is some(queued) {
+    invariant @has_same_inputs(old self) and @has_finished(Int(stage))
+    invariant every id, own in offers { @are_offers(own, id, stage) }
+    invariant is_heap(queue.items(), comes_first)
+    invariant every post: Post {
+      if @is_pending(post, stage) { @is_queued(queue.items(), post) }
+    }
+
+    prove every post: Post {
+      if @is_pending(post, stage) { not comes_first(@bid_for(post), queued) }
+    }
+
     own = offers.get(queued.offer.member_id) else panic("every bid is one of the offers")
+    prove @are_offers(own, queued.offer.member_id, stage)
     bid = @best_bid(own) else continue
-    if bid == queued { @accept(bid.offer.post()) }
+    prove bid == @bid_for(bid.offer.post()) and @is_pending(bid.offer.post(), stage)
+    prove every post: Post {
+      if @is_pending(post, stage) { @is_queued(queue.items() + [bid], post) }
+    }
+
+    spec was = self
+    if bid == queued {
+      proof is_next_if_no_bid_is_better(self, bid.offer.post(), stage)
+      @accept(bid.offer.post())
+      proof bids_only_get_worse(was, self, queue.items() + [bid], stage)
+      prove every id, listed in offers { @are_offers(listed, id, stage) }
+    }
+
     queue.push(bid, comes_first)
   }
 }
 
 // The posts of this stage that the member may be given now, best first.
 fn Filling.offers_to(self, member_id: MemberId, stage: Stage) -> List<Appointment> {
+  claim @are_offers(result, member_id, stage)
+
   var offers = @plan.chamber.committees.filter_map((committee_id, _) => {
     post = Post { committee_id, member_id, kind: stage.kind }
     if @stage_of(post) == stage and @may_give(post) { @appointment_to(post) } else { none }
@@ -269,13 +342,20 @@ fn Filling.offers_to(self, member_id: MemberId, stage: Stage) -> List<Appointmen
 }
 
 fn Filling.best_bid(self, offers: [Appointment]) -> Bid? {
+  claim every id: MemberId, stage: Stage {
+    if @are_offers(offers, id, stage) { @is_best_bid(result, id, stage) }
+  }
+
   best = try offers.first_where(offer => @may_give(offer.post()))
   Bid { offer: best, workload: @workload(best.member_id) }
 }
 
 fn Filling.accept(edit self, post: Post) {
-  proved require @is_available(post)
-  claim @has_same_inputs(old self)
+  proved require @is_next(post)
+  claim @has_same_inputs(old self) and @is_no_less_busy(old self)
+  claim every other: Post {
+    if @is_available(other) and @step(other) <= @step(post) { (old self).is_available(other) }
+  }
 
   @give(post)
   chair = post.with_kind(:chair)
@@ -291,12 +371,6 @@ pub spec fn adds_appointments(moves: Moves, more: Moves, appointed: [Appointment
       more.appointed.has(post)
         == (moves.appointed.has(post) or any given in appointed { given.post() == post })
     }
-}
-
-spec fn Filling.has_same_inputs(self, other: Filling) -> Bool {
-  identical(@plan, other.plan)
-    and identical(@staged, other.staged)
-    and identical(@terms, other.terms)
 }
 
 // How many more posts of this kind the committee is to be given, if `posts` are held.
@@ -329,7 +403,35 @@ spec fn is_permitted(chamber: Chamber, terms: Terms, post: Post) -> Bool {
 
 // Whether the post is a vacancy in scope, paired with a member who may be given it.
 pub spec fn Filling.is_available(self, post: Post) -> Bool {
+  opaque
   @room(post.committee_id, post.kind) > 0
     and is_permitted(@plan.chamber, @terms, post)
     and is_eligible(@plan.chamber, @posts, @moves, post)
+}
+
+// Chairs, then members' places on full committees, then those on subcommittees, then substitutes'.
+spec fn Filling.step(self, post: Post) -> Int {
+  if post.kind == :chair { return 0 }
+  if post.kind == :substitute { return 3 }
+  if @plan.chamber.committees.get(post.committee_id)?.parent_id is none { 1 } else { 2 }
+}
+
+spec fn Filling.may_precede(self, a: Post, b: Post) -> Bool {
+  if @step(a) != @step(b) { return @step(a) < @step(b) }
+
+  a_rank = @terms.ranks.get((a.member_id, a.committee_id))
+  b_rank = @terms.ranks.get((b.member_id, b.committee_id))
+  if a_rank != b_rank {
+    return b_rank is none or a_rank is some(x) and b_rank is some(y) and x < y
+  }
+
+  (a_load, b_load) = (workload_of(@posts, a.member_id), workload_of(@posts, b.member_id))
+  if a_load != b_load { return a_load < b_load }
+  if a.member_id != b.member_id { return Int(a.member_id) < Int(b.member_id) }
+  Int(a.committee_id) <= Int(b.committee_id)
+}
+
+spec fn Filling.is_next(self, post: Post) -> Bool {
+  @is_available(post)
+    and every other: Post { not @is_available(other) or @may_precede(post, other) }
 }

@@ -95,7 +95,7 @@ spec fn is_borne_out(plan: Plan, moves: Moves, loss: Loss) -> Bool {
   }
 }
 
-spec fn has_two_levels(chamber: Chamber) -> Bool {
+pub spec fn has_two_levels(chamber: Chamber) -> Bool {
   every _, committee in chamber.committees {
     if committee.parent_id is some(id) { chamber.committees.get(id)?.parent_id is none }
   }
