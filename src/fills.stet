@@ -5,13 +5,14 @@ import server/db { Tx }
 import server/http
 import server/verbs { Verbs }
 import ./access { Bearer, Staff }
-import ./chamber { MemberId }
+import ./chamber { MemberId, Preference }
 import ./drafts
-import ./filling { Appointment, Scope, Terms, Unfilled }
+import ./filling { Appointment, Filling, Scope, Terms, Unfilled }
 import ./moves
 import ./plans
 import ./posts
 import ./preferences
+import ./publishing { is_plan_for }
 
 pub fn add_routes(edit router: http.Router<Bearer>) {
   // The longest fill computes for over a second, which is too near `posts.whole_chamber`'s limit.
@@ -28,6 +29,39 @@ data Request is Json {
 data Filled is Json { revision: Int, appointed: List<Appointment>, unfilled: List<Unfilled> }
 
 fn fill(staff: Staff, edit tx: Tx, id: Int, request: Request) -> Filled {
+  // The reply is what `filling.fill` made of this draft and these terms, whether or not it's a
+  // preview.
+  claim if succeeds {
+    any filling.fill(_, _, _) returned filled {
+      is_for(filled, id, request)
+        and result.appointed == filled.appointed
+        and result.unfilled == filled.unfilled()
+        and filled.staged.count() + filled.appointed.size <= 10_000
+    }
+  }
+
+  claim if succeeds {
+    any drafts.find_open(_, _, asked) returned found {
+      asked == id and found.revision == request.revision
+    }
+  }
+
+  // Just the reply's appointments are saved, under one new revision. A preview saves nothing.
+  claim if succeeds {
+    if request.preview or result.appointed.is_empty() {
+      moves.revise never called and result.revision == request.revision
+    } else {
+      any moves.add_appointments(_, _, asked, saved) returned revision {
+        asked == id
+          and revision == result.revision
+          and saved == result.appointed.map(appointment => appointment.post())
+      }
+    }
+  }
+
+  claim moves.add_appointments.calls.size <= 1 and moves.revise.calls.size <= 1
+  claim if request.preview { access.editable_moves never called }
+
   draft = drafts.find_open(staff, edit tx, id)
   if draft.revision != request.revision {
     fail error.conflict("The draft's moves have changed. Review it again.", code: "revised")
@@ -59,4 +93,27 @@ fn fill(staff: Staff, edit tx: Tx, id: Int, request: Request) -> Filled {
   }
 
   Filled { revision, appointed, unfilled: filled.unfilled() }
+}
+
+// ## Terms for claims
+
+// Whether it began from that draft and everyone's preferences as they were loaded, and from the
+// request.
+spec fn is_for(filled: Filling, draft_id: Int, request: Request) -> Bool {
+  is_plan_for(draft_id, filled.plan)
+    and (any moves.load(_, _, asked) returned loaded {
+      asked == draft_id and identical(loaded, filled.staged)
+    })
+    and (any preferences.load_all(_, _) returned loaded { are_ranks(filled.terms.ranks, loaded) })
+    and filled.terms.scope == request.scope
+    and every id: MemberId {
+      filled.terms.passed_over.has(id) == request.passed_over.has(id)
+    }
+}
+
+spec fn are_ranks(ranks: filling.Ranks, wishes: [Preference]) -> Bool {
+  (every wish in wishes { ranks.has((wish.member_id, wish.committee_id)) })
+    and every key, rank in ranks {
+      wishes.has(Preference { member_id: key.0, committee_id: key.1, rank })
+    }
 }
