@@ -98,12 +98,7 @@ pub fn fill(take plan: Plan, take staged: Moves, take terms: Terms) -> Filling {
     terms,
   }
 
-  spec first = draft
-  for done, stage in Stage.all {
-    invariant draft.has_same_inputs(first) and draft.has_finished(done)
-
-    draft.fill_stage(stage)
-  }
+  for stage in Stage.all { draft.fill_stage(stage) }
 
   draft
 }

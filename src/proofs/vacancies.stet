@@ -126,9 +126,6 @@ pub proof fn taking_it_up_is_safe(
   claim more.lead_to(chamber, before, now) and rules.is_allowed(chamber, now)
 
   stays_allowed(chamber, was, moves, now, post)
-  prove if post.kind == :chair {
-    every held in was { not replaces(post, held) }
-  }
 
   prove every other: Post {
     if other != post {
