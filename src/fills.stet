@@ -36,7 +36,7 @@ fn fill(staff: Staff, edit tx: Tx, id: Int, request: Request) -> Filled {
       is_for(filled, id, request)
         and result.appointed == filled.appointed
         and result.unfilled == filled.unfilled()
-        and filled.staged.count() + filled.appointed.size <= 10_000
+        and moves_in(filled) <= 10_000
     }
   }
 
@@ -109,6 +109,11 @@ spec fn is_for(filled: Filling, draft_id: Int, request: Request) -> Bool {
     and every id: MemberId {
       filled.terms.passed_over.has(id) == request.passed_over.has(id)
     }
+}
+
+spec fn moves_in(filled: Filling) -> Int {
+  staged = filled.staged
+  staged.appointed.size + staged.removed.size + staged.released.size + filled.appointed.size
 }
 
 spec fn are_ranks(ranks: filling.Ranks, wishes: [Preference]) -> Bool {

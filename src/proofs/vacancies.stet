@@ -1,4 +1,4 @@
-// The steps of `a_candidate_can_be_appointed`.
+// The steps of `a_candidate_can_be_appointed`, and the forms of it that a fill uses.
 part of vacancies
 
 // One more appointment changes which posts end only where it replaces one.
