@@ -2,8 +2,9 @@
 
 An HTTP service on Postgres for a whip's office. Staff stage many committee moves as one draft. The
 service adds the removals that follow from them, judges the final arrangement against the chamber's
-limits, and suggests members for the vacancies. When the whip publishes a draft, it's applied all at
-once, each member gets a notice, and the drafts that conflict with it are marked as overtaken.
+limits, and suggests members for the vacancies or fills them all in one call. When the whip publishes a
+draft, it's applied all at once, each member gets a notice, and the drafts that conflict with it are
+marked as overtaken.
 
 ## Running it
 `stet release` builds out/main. It needs Postgres 14 or later, and creates its own tables.
@@ -30,9 +31,8 @@ Here Ann chairs Finance until she's promoted, and Bo takes over:
     api /drafts --json '{"title": "Ann becomes a minister"}'
     api /drafts/2/moves --json '{"moves": [{"action": "release", "member_id": 2}]}'
     api /drafts/2/suggestions    # Bo, for the place on Finance
-    api /drafts/2/moves --json '{"moves": [
-      {"action": "appoint", "member_id": 3, "committee_id": 1, "kind": "member"},
-      {"action": "appoint", "member_id": 3, "committee_id": 1, "kind": "chair"}]}'
+    api /drafts/2/fill --json '{"revision": 1, "preview": true}'    # Bo, as a member and then the chair
+    api /drafts/2/fill --json '{"revision": 1}'                     # The same, saved as revision 2
     api /drafts/2/review         # no problems, at revision 2
     api /drafts/2/publish --json '{"revision": 2}'
     api '/notices?member_id=3'   # "You are now a member of Finance. You are now the chair of Finance."
@@ -57,6 +57,7 @@ a member may.
 | `DELETE /drafts/:id/moves/:move_id` | staff | Gives the draft's new `revision` |
 | `GET /drafts/:id/review` | staff | `revision`, `can_publish`, `problems`, and the posts `gained` and `lost` |
 | `GET /drafts/:id/suggestions` | staff | `vacancies`, each with its `candidates`, keenest and then least busy first |
+| `POST /drafts/:id/fill` | staff | `revision`, and optionally `scope`, `passed_over` and `preview`. Gives `revision`, `appointed` and `unfilled` |
 | `POST /drafts/:id/publish` | whip | The `revision` that was reviewed. Gives the ids of the drafts `overtaken` |
 
 - **A post** is a `member_id`, a `committee_id` and a `kind`: `member`, `substitute` or `chair`. A
@@ -69,12 +70,20 @@ a member may.
   or `not_held`.
 - **Publishing is refused** with 409 and a `code` of `has_problems`, `no_changes`, `revised`,
   `overtaken` or `published`.
+- **A fill** adds `appoint` moves, in the order that NOTES.md gives. Its `scope` is `opened`, the default,
+  which brings each committee's members, substitutes and chairs back up to the published numbers, or `all`
+  for every place and chair. It gives nothing to the member ids in `passed_over`, and saves nothing if
+  `preview` is true. Each post `appointed` has the member's `rank`, which is null if they didn't list the
+  committee. Each vacancy that's left `unfilled` has its `open_places` in that scope.
+- **A fill or its preview is refused** with 409 and the first that applies of `published` or `overtaken`,
+  `revised`, `has_problems` and `too_many_moves`, or with 400 and `unknown_member`.
 - **A list** has up to 100 `items`. Pass its `next` as `?after=` for more.
 - **A write that's repeated** with the same `idempotency-key` header is done once. Setting preferences
   and replacing a token ignore that header, and are done each time.
 - **The limits** are 2,000 members, 500 committees, 30 posts and 50 preferences for each member, 100
   open drafts, and 10,000 moves in each. With all of those reached, publishing takes about 5 seconds.
   If other writes keep getting in its way it takes two or three times that, and they wait for its last try.
+  A fill takes about a second, or about three if other writes keep getting in its way.
 
 ## What's proved and what's tested
 ### Proved
@@ -112,6 +121,15 @@ SQL, and how they turn rows into moves, limits and posts, are only tested.
   post, and ends no other, except that a substitute who is made a member gives that place up. A draft
   that had no problems still has none. For one that has problems, it's only tested that this adds no
   more.
+- **Fills.** A filled draft keeps its earlier moves and has no problems. Nobody loses a post, except a
+  substitute who moves up. Nobody is given one if they're passed over, or put on a full committee that they
+  didn't list. Each appointment is the first, by the order, of all the pairs of a vacancy in scope and a
+  member who may be given it, and no such pair is left at the end. `unfilled` has just the vacancies in
+  scope that remain. The reply is worked out in the same way for a preview, which saves no move or
+  revision. Otherwise just the reply's appointments are handed over to be saved, under at most one new
+  revision, and only for an open draft at the revision that was named, which ends with at most 10,000
+  moves. That `unfilled` is sorted and has no repeats, which refusal is given, and that a good request is
+  answered, are only tested.
 - **Routes.** Apart from the health check, those that list members, committees, posts and notices, and
   the two for preferences, every route asks for an account of the office's. Signing in, and which roles
   count as the office's, are only tested.
@@ -122,6 +140,7 @@ route or program sends it, and tests send it such writes directly.
 - Places, workloads, chairs and subcommittees. This is all that stops a limit from being lowered past
   what's published.
 - A subcommittee has none of its own, which the proof about automatic removals takes for granted.
+  The proofs about fills need that too, and each fill checks it.
 - A draft begins open, and becomes published only with a notice for each member. A notice is only added
   for a published draft, but another program could change or delete it afterward.
 - Only a published draft overtakes another, and a draft that's published or overtaken is never reopened.
@@ -130,10 +149,12 @@ route or program sends it, and tests send it such writes directly.
 - **The SQL.** Generated drafts and changes to limits run on the server and on a plain model, and the
   saved posts and the notices are compared after each.
 - **That members can't see drafts.** Scenes run with and without a secret draft that's staged, copied,
-  reviewed, changed, discarded, refused or overtaken, and members have to get the same replies. Nothing
-  checks how long a reply takes.
+  reviewed, filled, changed, discarded, refused or overtaken, and members have to get the same replies.
+  Nothing checks how long a reply takes.
 - **Roles,** and that each page of a member's notices has only their own.
 - **That a member can't fill the database,** since repeating their writes adds no rows.
 - **That a token stops working,** on every route, even if it's revoked while a request is arriving.
 - **That a publication is whole and happens once,** despite crashes and races, and that the largest gets
   through while the office goes on working.
+- **That a fill is saved whole or not at all,** despite crashes and races, and that the largest answers
+  within 10 seconds. Fills of random chambers are also compared with a slow model.
