@@ -1,9 +1,9 @@
 # Notes
 
 ## Open questions about the spec
-- **Should a fill be tied to the preview that staff saw?** It's tied only to the draft's revision. It
-  gives what a preview would show at that moment, which differs from an earlier one if a preference, a
-  limit or the published posts have changed since. The alternative is to refuse it then.
+- **Should a release's limit bind the appointments in its own draft?** The ticket doesn't say. It does,
+  since rule 2 has to hold once both are published. So releasing someone with a limit of 0 while
+  appointing them is an `over_workload` problem, and a higher limit makes room for the appointment.
 
 ## What must always hold
 1. No committee has more members, substitutes or chairs than it has places for.
@@ -25,6 +25,8 @@
 13. A fill leaves no vacancy in its scope that someone could still be given.
 14. A fill is saved whole, under one new revision, or not at all, and is just what a preview would have
     shown.
+15. A release's limit takes effect together with the rest of its draft, or not at all.
+16. Publishing changes no limit but those that its releases give.
 
 ## Other rules
 - Every member of the chamber gets a notice, which says so if their own posts haven't changed.
@@ -34,19 +36,24 @@
   touches, even if both would fit. An overtaken draft can be copied and tried again.
 - A move that changes nothing overtakes nothing, so releasing a new minister who held no post leaves
   open a rival that appoints them.
-- A new limit overtakes nothing. Each draft is judged by the limits when it's published.
-- Members see new committees and limits at once, even one that's entered to make room for a draft.
+- A new limit overtakes nothing, even if a release gave it. Each draft is judged by the limits when it's
+  published, with those that its own releases give in their place.
+- Members see new committees and limits at once, even one that's entered to make room for a draft. They
+  see a release's limit only once it's published.
 - Only the whip publishes. Staff prepare drafts and enter limits.
 - A substitute doesn't belong to the committee, so can't chair it or sit on its subcommittees.
 - A draft has at most one move about each post. To change your mind, withdraw the first.
 - Appointing someone to a post that they hold keeps it, even if the same draft releases them.
 - An appointment is never removed automatically. One that lacks the place it needs is a problem.
 - Removing a post that isn't held is a problem, since it's likely a slip.
-- A draft that would change nothing can't be published.
+- A draft that would change no post and no limit can't be published.
 - Overtaken is final, even if the conflicting change is later undone.
-- A limit can't be lowered past what's published. Publish the removals first.
+- A limit can't be lowered by hand past what's published. Publish the removals first.
 - A release lasts for one draft. To keep a minister off committees afterward, or a member who has
-  left, set their workload limit to 0. Members and committees are never deleted.
+  left, give the release a `workload_limit` of 0. Members and committees are never deleted.
+- A release's limit replaces whatever the member has when it's published, even one that was set by hand
+  after the review. Staff can change it by hand afterward, and the notice still says what was published.
+- A draft releases a member at most once. To change the release's limit, withdraw it and add another.
 - A subcommittee has no subcommittees, and its parent never changes.
 - Anyone in the office may change or discard any draft that isn't published, whoever wrote it.
 - Nobody is suggested for a committee that they didn't list, for a place or a chair that the draft
@@ -61,6 +68,8 @@
   members' places on full committees, then those on subcommittees, then substitutes' places. Within
   those it goes by the member's rank for the committee (unlisted last), the fewest posts held, the lowest
   member id and the lowest committee id.
+- A fill is tied only to the draft's revision. It gives what a preview would show at that moment, which
+  differs from an earlier one if a preference, a limit or the published posts have changed since.
 - A fill's scope `opened` goes by the published numbers, so it also refills a place that the draft meant
   to leave empty. Under `all`, a committee with no places still has its chair listed as unfilled.
 - A fill looks at `passed_over` after the draft's status and revision, and before its problems. So
