@@ -216,5 +216,13 @@ pub Migrations is db.Schema {
 
     // The rules about publishing and overtaking only look at updates.
     db_rules.on_insert("draft_begins_open", "draft", "new.status = 'open'"),
+    db.step(
+      "add_move_workload_limit",
+      """
+        alter table move add column workload_limit integer
+          constraint only_a_release_has_a_limit
+            check (workload_limit is null or action = 'release' and workload_limit between 0 and 30)
+        """,
+    ),
   ]
 }

@@ -64,9 +64,9 @@ fn add_draft(staff: Staff, edit tx: Tx, new: NewDraft) -> Created<Added> {
   if new.copy_of is some(id) {
     tx.execute("""
       insert into {access.editable_moves(staff, added.id)}
-        (draft_id, action, member_id, committee_id, kind)
-      select {added.id}, action, member_id, committee_id, kind from {access.moves(staff)}
-      where draft_id = {id} order by id
+        (draft_id, action, member_id, committee_id, kind, workload_limit)
+      select {added.id}, action, member_id, committee_id, kind, workload_limit
+      from {access.moves(staff)} where draft_id = {id} order by id
       """)
   }
 

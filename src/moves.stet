@@ -9,7 +9,7 @@ import server/row
 import server/verbs { Verbs }
 import ./access { Bearer, Staff }
 import ./accounts { Paging }
-import ./chamber { CommitteeId, Kind, MemberId, Post }
+import ./chamber { CommitteeId, Kind, MemberId, Post, WorkloadLimit }
 import ./committees
 import ./drafts { Draft }
 import ./reshuffle { Moves }
@@ -25,18 +25,21 @@ pub fn add_routes(edit router: http.Router<Bearer>) {
 const max_moves = 10_000
 
 type Move = appoint(Post) | remove(Post) | release(Release)
-data Release { member_id: MemberId }
 Move is Json { tag = :member("action") }
+
+data Release { member_id: MemberId, workload_limit: WorkloadLimit? }
+Release is Json { null_is_none = false }
 
 type Action = appoint | remove | release
 Action is Row
 
-// A move as it's stored. A release has no committee or kind.
+// A move as it's stored. A release has no committee or kind, and only a release may have a limit.
 data MoveRow is Json, Row {
   action: Action,
   member_id: MemberId,
   committee_id: CommitteeId?,
   kind: Kind?,
+  workload_limit: WorkloadLimit?,
 }
 
 fn Move.to_row(self) -> MoveRow {
@@ -48,12 +51,14 @@ fn Move.to_row(self) -> MoveRow {
       member_id: who.member_id,
       committee_id: none,
       kind: none,
+      workload_limit: who.workload_limit,
     }
   }
 }
 
 fn row_for(action: Action, post: Post) -> MoveRow {
-  MoveRow { action, member_id: post.member_id, committee_id: post.committee_id, kind: post.kind }
+  Post { committee_id, member_id, kind } = post
+  MoveRow { action, member_id, committee_id, kind, workload_limit: none }
 }
 
 fn MoveRow.post(self) -> Post {
@@ -70,6 +75,7 @@ data ListedMove is Json, Row {
   member_id: MemberId,
   committee_id: CommitteeId?,
   kind: Kind?,
+  workload_limit: WorkloadLimit?,
 }
 
 fn list_moves(staff: Staff, edit tx: Tx, id: Int, paging: Paging) -> Page<ListedMove> {
@@ -134,7 +140,7 @@ fn revise(staff: Staff, edit tx: Tx, id: Int) -> Revised {
 
 pub fn load(staff: Staff, edit tx: Tx, draft_id: Int) -> Moves {
   rows = tx.all<MoveRow>("""
-    select action, member_id, committee_id, kind from {access.moves(staff)}
+    select action, member_id, committee_id, kind, workload_limit from {access.moves(staff)}
     where draft_id = {draft_id} order by id
     """)
   var moves = Moves {}

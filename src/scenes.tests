@@ -107,8 +107,9 @@ pub fn remove(member_id: Int, committee_id: Int, kind: Str = "member") -> Text {
   post_move("remove", member_id, committee_id, kind)
 }
 
-pub fn release(member_id: Int) -> Text {
-  json.object().put("action", "release").put("member_id", member_id).finish()
+pub fn release(member_id: Int, limit: Int? = none) -> Text {
+  move = json.object().put("action", "release").put("member_id", member_id)
+  if limit is some(number) { move.put("workload_limit", number).finish() } else { move.finish() }
 }
 
 pub fn stage(draft: Int, moves: [Text]) -> Reply {
@@ -120,6 +121,10 @@ pub fn draft_of(moves: [Text]) -> Int {
   draft = new_draft()
   expect stage(draft, moves).status() == 200
   draft
+}
+
+pub fn copy_of(draft: Int) -> Reply {
+  whip().post("/drafts", json.object().put("title", "Again").put("copy_of", draft).finish())
 }
 
 pub fn send_publish(draft: Int, revision: Int = 1) -> Reply {

@@ -1,11 +1,10 @@
 // Members learn nothing of a draft until it's published, and then only its result.
-import json
 import tasks
 import server/scenarios { Reply, TestClient }
 import server/two_worlds
 import ./scenes {
-  add_to_office, ann, appoint, bo, cy, di, draft_of, finance, health, new_draft, prefer, release,
-  remove, send_fill, send_publish, sign_in, stage, whip, with_chamber,
+  add_to_office, ann, appoint, bo, copy_of, cy, di, draft_of, finance, health, new_draft, prefer,
+  release, remove, send_fill, send_publish, sign_in, stage, whip, with_chamber,
 }
 
 with scenarios
@@ -25,10 +24,6 @@ test "members can't tell that a draft exists, even one that's about them" {
 
 fn outsiders() -> List<TestClient> {
   [sign_in("Ann", ann), sign_in("Di", di), scenarios.anonymous()]
-}
-
-fn copy_of(draft: Int) -> Reply {
-  whip().post("/drafts", json.object().put("title", "Again").put("copy_of", draft).finish())
 }
 
 type Work = copied | reviewed | filled | withdrawn | discarded | refused
