@@ -7,7 +7,7 @@ limits src/main.stet
 
   // One file says which rows a statement can reach.
   only src/access may use server/tables
-  only src/publishing may use src/access.editable_posts
+  only src/publishing may use src/access.editable_posts, src/access.editable_limits
 
   // Work on a draft writes nothing that a member can read, until it's published.
   only src/members may use src/access.editable_members, src/access.member_accounts

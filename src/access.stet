@@ -122,6 +122,7 @@ Members is tables.Shared {
 
 pub fn members() -> sql.Rows<Members> { Members.rows().read_only() }
 pub fn editable_members(_: Staff) -> AllRows<Members> { Members.rows() }
+pub fn editable_limits(_: Whip) -> AllRows<Members> { Members.rows() }
 
 pub type Committees {}
 

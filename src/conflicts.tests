@@ -5,7 +5,7 @@ fn is_overtaken(other: Moves, by: Moves) -> Bool {
 }
 
 fn appointing(post: Post) -> Moves { Moves { appointed: Set.of([post]) } }
-fn releasing(person: Person) -> Moves { Moves { released: Set.of([person.id()]) } }
+fn releasing(person: Person) -> Moves { Moves { released: Map.of_pairs([(person.id(), none)]) } }
 
 test "drafts conflict over a committee or a member, and not otherwise" {
   by = appointing(post(:bo, :health))

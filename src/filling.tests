@@ -150,7 +150,7 @@ fn random_case(edit rng: Rng) -> Case {
     post = random_post(edit rng)
     if more.appointed.has(post) or more.removed.has(post) { continue }
     match rng.below(12) {
-      0 => more.released.add(post.member_id)
+      0 => more.released[post.member_id] = if rng.below(2) == 0 { none } else { rng.below(8) }
       1..=3 => more.appointed.add(post)
       else => more.removed.add(post)
     }

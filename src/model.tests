@@ -11,7 +11,7 @@ type Panel = Int where 1 <= it <= 3
 type Kind = chair | member | substitute
 data Seat { who: Who, committee: Panel, kind: Kind }
 
-type Step = appoint(Seat) | remove(Seat) | release(Who)
+type Step = appoint(Seat) | remove(Seat) | release(Who, Amount?)
 type Steps = List<Step> where 1 <= it.size <= 3
 type Proposals = List<Steps> where 2 <= it.size <= 6
 
@@ -40,10 +40,13 @@ fn can_stay(seats: [Seat], seat: Seat) -> Bool {
   }
 }
 
+fn releases(steps: [Step], who: Int) -> Bool {
+  steps.any(step => step is :release(released, _) and released == who)
+}
+
 // Makes the moves, and then takes away one post at a time until all that's left can stay.
 fn reshuffled(before: [Seat], steps: [Step]) -> List<Seat> {
-  var seats =
-    before.filter(seat => not steps.has(:remove(seat)) and not steps.has(:release(seat.who)))
+  var seats = before.filter(seat => not steps.has(:remove(seat)) and not releases(steps, seat.who))
   for step in steps {
     if step is :appoint(seat) { seats.push_unique(seat) }
   }
@@ -62,6 +65,19 @@ data Setting { limit: Limit, amount: Amount }
 
 // It has only those that have been changed since `with_chamber`.
 type Limits = Map<Limit, Int>
+
+fn workloads_in(limits: Limits) -> List<Int> {
+  [2, 3, 4, 5].map(who => limits.get(:workload(who)) else 3)
+}
+
+fn limits_after(limits: Limits, steps: [Step]) -> Limits {
+  var changed = copy limits
+  for step in steps {
+    if step is :release(who, some(amount)) { changed[:workload(who)] = amount }
+  }
+
+  changed
+}
 
 fn is_lawful(seats: [Seat], limits: Limits) -> Bool {
   seats.all(seat => {
@@ -97,7 +113,7 @@ fn Step.seat(self) -> Seat? {
 fn is_in_conflict(before: [Seat], changed: [Seat], steps: [Step]) -> Bool {
   own = steps.filter_map(step => step.seat()) + differences(before, reshuffled(before, steps))
   changed.any(
-    seat => steps.has(:release(seat.who))
+    seat => releases(steps, seat.who)
       or own.any(other => other.who == seat.who or other.committee == seat.committee)
   )
 }
@@ -106,9 +122,13 @@ fn is_in_conflict(before: [Seat], changed: [Seat], steps: [Step]) -> Bool {
 fn without_repeats(steps: [Step]) -> List<Step> {
   var kept = List<Step>()
   for step in steps {
-    if step.seat() is none or not kept.any(other => other.seat() == step.seat()) {
-      kept.push_unique(step)
+    is_repeat = if step is :release(who, _) {
+      releases(kept, who)
+    } else {
+      kept.any(other => other.seat() == step.seat())
     }
+
+    if not is_repeat { kept.push(step) }
   }
 
   kept
@@ -118,7 +138,7 @@ fn Step.json(self) -> Text {
   match self {
     :appoint(seat) => scenes.appoint(seat.who, seat.committee, seat.kind.name)
     :remove(seat) => scenes.remove(seat.who, seat.committee, seat.kind.name)
-    :release(who) => scenes.release(who)
+    :release(who, amount) => scenes.release(who, amount)
   }
 }
 
@@ -176,15 +196,15 @@ test "competing drafts are published, refused and overtaken as in a plain model"
           == if try_setting(edit limits, setting, seats) { 204 } else { 409 }
       }
 
-      after = reshuffled(seats, steps)
+      (after, new_limits) = (reshuffled(seats, steps), limits_after(limits, steps))
       changed = differences(seats, after)
       reply = send_publish(ids[at])
       if overtaken.has(at) {
         expect reply.text_at("code") == "overtaken"
-      } else if not is_lawful(after, limits)
+      } else if not is_lawful(after, new_limits)
           or steps.any(step => step is :remove(seat) and not seats.has(seat)) {
         expect reply.text_at("code") == "has_problems"
-      } else if changed.is_empty() {
+      } else if changed.is_empty() and workloads_in(new_limits) == workloads_in(limits) {
         expect reply.text_at("code") == "no_changes"
       } else {
         expect reply.int_at("gained") + reply.int_at("lost") == changed.size
@@ -194,10 +214,12 @@ test "competing drafts are published, refused and overtaken as in a plain model"
 
         check_notices(ids[at], seats, after)
         seats = after
+        limits = new_limits
         published += 1
       }
 
       expect saved_seats() == names_of(seats)
+      expect scenes.workload_limits() == workloads_in(limits)
     }
 
     for who in 2..=5 {

@@ -148,7 +148,7 @@ pub fn load(staff: Staff, edit tx: Tx, draft_id: Int) -> Moves {
     match move.action {
       :appoint => moves.appointed.add(move.post())
       :remove => moves.removed.add(move.post())
-      :release => moves.released.add(move.member_id)
+      :release => moves.released[move.member_id] = move.workload_limit
     }
   }
 

@@ -3,7 +3,8 @@ import ./chamber { Arrangement, Chamber, Post }
 import ./reshuffle { Changes, Loss, Moves }
 import ./rules { Problem, belongs, everyone_belongs, is_allowed, sits_on }
 
-// Only `plan` makes one, so its parts always agree.
+// Only `plan` makes one, so its parts always agree. `chamber` has the limits that the draft would
+// leave, since those are what its posts have to fit.
 pub type Plan {
   pub readonly chamber: Chamber,
   pub readonly before: Arrangement,
@@ -24,7 +25,7 @@ pub type Plan {
   }
 
 pub fn plan(take chamber: Chamber, take before: Arrangement, moves: Moves) -> Plan {
-  claim identical(result.chamber, old chamber) and identical(result.before, old before)
+  claim identical(result.before, old before) and moves.lead_to_chamber(old chamber, result.chamber)
 
   // Only the final arrangement is judged, and a good one is never refused.
   claim result.problems.is_empty()
@@ -57,6 +58,7 @@ pub fn plan(take chamber: Chamber, take before: Arrangement, moves: Moves) -> Pl
 
   changes = moves.changes(chamber, before)
   after = changes.applied_to(before)
+  changes.set_limits_in(edit chamber)
 
   // Removing a post that isn't held is likely a slip, which would leave the real post in place.
   slips = moves.removed.filter_map(post => {

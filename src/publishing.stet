@@ -13,6 +13,7 @@ import ./moves
 import ./notices
 import ./plans { Plan }
 import ./posts
+import ./reshuffle { NewLimit }
 import ./rules
 
 pub fn add_routes(edit router: http.Router<Bearer>) {
@@ -114,6 +115,7 @@ fn save(whip: Whip, edit tx: Tx, plan: Plan) {
   // The removals go first, since the index that allows one chair is checked row by row.
   delete_posts(whip, edit tx, plan.changes.lost.map(loss => loss.post))
   _ = tx.insert_all(access.editable_posts(whip), plan.changes.gained)
+  set_limits(whip, edit tx, plan.changes.new_limits)
 }
 
 fn delete_posts(whip: Whip, edit tx: Tx, lost: [Post]) {
@@ -123,6 +125,16 @@ fn delete_posts(whip: Whip, edit tx: Tx, lost: [Post]) {
         {lost.map(post => post.committee_id)}::bigint[],
         {lost.map(post => post.member_id)}::bigint[],
         {lost.map(post => post.kind)}::text[]))
+    """)
+}
+
+fn set_limits(whip: Whip, edit tx: Tx, limits: [NewLimit]) {
+  ids = limits.map(limit => limit.member_id)
+  amounts = limits.map(limit => limit.workload_limit)
+  tx.execute("""
+    update {access.editable_limits(whip)}
+    set workload_limit = ({amounts}::bigint[])[array_position({ids}::bigint[], id)]
+    where id = any({ids})
     """)
 }
 

@@ -1,8 +1,8 @@
 // A release that sets its member's workload limit.
-import server/scenarios
+import server/scenarios { Reply }
 import ./scenes {
-  ann, appoint, bo, copy_of, cy, draft_of, finance, new_draft, release, remove, stage, whip,
-  with_rows,
+  ann, appoint, bo, copy_of, cy, draft_of, finance, health, new_draft, posts_of, release, remove,
+  send_fill, send_publish, stage, whip, workload_limits, with_rows,
 }
 
 with scenarios
@@ -74,5 +74,130 @@ test "a draft releases a member only once, whatever the limits" {
     }
 
     expect moves_of(draft) == `[{"id":1,"action":"release","member_id":2,"workload_limit":0}]`
+  })
+}
+
+// ## Reviewing and publishing
+
+fn review_of(draft: Int) -> Reply { whip().get("/drafts/{draft}/review") }
+
+fn set_by_hand(member_id: Int, limit: Int) -> Reply {
+  whip().patch("/members/{member_id}", "\{\"workload_limit\":{limit}}")
+}
+
+test "publishing a release sets that member's limit, and nobody else's" {
+  with_three(() => {
+    draft = draft_of([release(ann, limit: 0)])
+    review = review_of(draft)
+    expect review.json_at("problems") == "[]" and review.int_at("lost.size") == 2
+    for at in 0..2 { expect review.text_at("lost.{at}.reason") == "released" }
+    expect review.json_at("new_limits") == `[{"member_id":2,"workload_limit":0}]`
+    expect workload_limits() == [3, 3, 3]
+
+    expect send_publish(draft).int_at("lost") == 2
+    expect workload_limits() == [0, 3, 3]
+  })
+}
+
+test "a later fill passes a minister by, unless their release left their limit alone" {
+  limit: Int? = each(0, none)
+  with_three(() => {
+    promotion = draft_of([release(ann, limit)])
+    expect (review_of(promotion).json_at("new_limits") == "[]") == (limit is none)
+    expect send_publish(promotion).status() == 200
+    expect workload_limits() == [limit else 3, 3, 3]
+
+    filled = send_fill(draft_of([release(bo)]))
+    expect (filled.json_at("appointed"), filled.json_at("unfilled"))
+      == if limit is none {
+        (`[{"member_id":2,"committee_id":3,"kind":"member","rank":1}]`, "[]")
+      } else {
+        ("[]", `[{"committee_id":3,"kind":"member","open_places":1}]`)
+      }
+  })
+}
+
+test "a changed limit is enough to publish, and one that the member already has isn't" {
+  with_three(() => {
+    idle = draft_of([release(cy, limit: 3)])
+    expect review_of(idle).json_at("new_limits") == "[]"
+    expect review_of(idle).json_at("can_publish") == "false"
+    refused = send_publish(idle)
+    expect refused.status() == 409 and refused.text_at("code") == "no_changes"
+
+    draft = draft_of([release(cy, limit: 1)])
+    expect review_of(draft).json_at("can_publish") == "true"
+    expect send_publish(draft).body == `{"gained":0,"lost":0,"overtaken":[]}`
+    expect workload_limits() == [3, 3, 1]
+
+    // The first draft would now put the limit back.
+    expect review_of(idle).json_at("new_limits") == `[{"member_id":4,"workload_limit":3}]`
+  })
+}
+
+test "a changed limit overtakes nothing, and can be changed again by a draft or by hand" {
+  with_three(() => {
+    (first, second) = (draft_of([release(cy, limit: 0)]), draft_of([release(cy, limit: 2)]))
+    rival = draft_of([remove(bo, health), appoint(cy, health)])
+    expect send_publish(first).json_at("overtaken") == "[]"
+    expect send_publish(rival).text_at("code") == "has_problems"
+    expect send_publish(second).json_at("overtaken") == "[]"
+    expect workload_limits() == [3, 3, 2]
+
+    expect set_by_hand(cy, 5).status() == 204
+    expect workload_limits() == [3, 3, 5]
+  })
+}
+
+test "an overtaken draft sets no limit, and its copy does" {
+  with_three(() => {
+    draft = draft_of([release(ann, limit: 0)])
+    expect send_publish(draft_of([remove(ann, finance, "chair")])).json_at("overtaken")
+      == "[{draft}]"
+    expect send_publish(draft).text_at("code") == "overtaken"
+    expect workload_limits() == [3, 3, 3]
+
+    again = copy_of(draft).int_at("id")
+    expect moves_of(again) == `[{"id":3,"action":"release","member_id":2,"workload_limit":0}]`
+    expect send_publish(again, revision: 0).status() == 200
+    expect workload_limits() == [0, 3, 3]
+  })
+}
+
+test "new limits are listed by member, and one goes when its release is withdrawn" {
+  with_three(() => {
+    draft = draft_of([release(cy, limit: 1), release(ann, limit: 0)])
+    expect review_of(draft).json_at("new_limits")
+      == `[{"member_id":2,"workload_limit":0},{"member_id":4,"workload_limit":1}]`
+
+    expect whip().delete("/drafts/{draft}/moves/2").int_at("revision") == 2
+    expect send_publish(draft, revision: 2).status() == 200
+    expect posts_of(ann) == ["chair of {finance}", "member of {finance}"]
+    expect workload_limits() == [3, 3, 1]
+  })
+}
+
+test "a draft's own appointments have to fit the limit that it gives" {
+  with_three(() => {
+    draft = draft_of([release(ann, limit: 0), appoint(ann, finance)])
+    expect review_of(draft).json_at("problems")
+      == `[{"type":"over_workload","member_id":2,"workload":1,"workload_limit":0}]`
+    expect send_publish(draft).text_at("code") == "has_problems"
+    expect send_fill(draft).text_at("code") == "has_problems"
+    expect workload_limits() == [3, 3, 3] and posts_of(ann).size == 2
+  })
+}
+
+test "a higher limit makes room for the same draft's appointments, and a fill keeps it" {
+  with_three(() => {
+    expect set_by_hand(cy, 0).status() == 204
+    draft = draft_of([release(cy, limit: 2), release(ann, limit: 1), appoint(cy, finance)])
+    expect review_of(draft).json_at("problems") == "[]"
+
+    // Both have room, but a fill gives nothing to a member whom the draft releases.
+    expect send_fill(draft, options: `"scope":"all"`).json_at("appointed")
+      == `[{"member_id":3,"committee_id":3,"kind":"chair","rank":null}]`
+    expect send_publish(draft, revision: 2).status() == 200
+    expect workload_limits() == [1, 3, 2] and posts_of(cy) == ["member of {finance}"]
   })
 }

@@ -1,13 +1,14 @@
 // Works out what a draft's moves do to an arrangement, including the removals that follow from
 // them. The moves take effect together, so their order doesn't matter.
 import json { Json }
-import ./chamber { Arrangement, Chamber, CommitteeId, MemberId, Post }
+import ./chamber { Arrangement, Chamber, CommitteeId, MemberId, Post, WorkloadLimit }
 
 // A released member gives up every post, apart from those that the same draft appoints them to.
+// Their release may also give them a workload limit.
 pub data Moves {
   appointed: Set<Post> = Set(),
   removed: Set<Post> = Set(),
-  released: Set<MemberId> = Set(),
+  released: Map<MemberId, WorkloadLimit?> = Map(),
 }
 
 pub fn Moves.count(self) -> Int { @appointed.size + @removed.size + @released.size }
@@ -17,7 +18,10 @@ pub type Reason = removed | released | chair_replaced | made_member | left_commi
 pub Reason is Json
 
 pub data Loss is Json { post: Post, reason: Reason }
-pub data Changes is Json { gained: List<Post>, lost: List<Loss> }
+pub data NewLimit is Json { member_id: MemberId, workload_limit: WorkloadLimit }
+
+// Older notices were saved without `new_limits`.
+pub data Changes is Json { gained: List<Post>, lost: List<Loss>, new_limits: List<NewLimit> = [] }
 
 pub fn Moves.changes(self, chamber: Chamber, before: Arrangement) -> Changes {
   claim every post: Post {
@@ -39,7 +43,19 @@ pub fn Moves.changes(self, chamber: Chamber, before: Arrangement) -> Changes {
     lost: before.filter_map(post => {
       Loss { post, reason: try @reason_to_end(chamber, new_chairs, post) }
     }),
+    new_limits: @new_limits(chamber),
   }
+}
+
+// It leaves out a limit that the member already has.
+fn Moves.new_limits(self, chamber: Chamber) -> List<NewLimit> {
+  var limits = chamber.workload_limits.filter_map((member_id, current) => {
+    workload_limit = try try @released.get(member_id)
+    if workload_limit == current { none } else { NewLimit { member_id, workload_limit } }
+  })
+
+  limits.sort_by(limit => Int(limit.member_id))
+  limits
 }
 
 // An appointment is never undone automatically. If it lacks the place that it needs, that's a
@@ -73,7 +89,9 @@ fn Moves.asks_to_end(self, post: Post) -> Bool {
   not @appointed.has(post) and (@removed.has(post) or @released.has(post.member_id))
 }
 
-pub fn Changes.is_empty(self) -> Bool { @gained.is_empty() and @lost.is_empty() }
+pub fn Changes.is_empty(self) -> Bool {
+  @gained.is_empty() and @lost.is_empty() and @new_limits.is_empty()
+}
 
 pub fn Changes.applied_to(self, before: Arrangement) -> Arrangement {
   claim every post: Post {
@@ -81,6 +99,12 @@ pub fn Changes.applied_to(self, before: Arrangement) -> Arrangement {
   }
 
   before.difference(Set.of(@lost.map(loss => loss.post))).union(Set.of(@gained))
+}
+
+pub fn Changes.set_limits_in(self, edit chamber: Chamber) {
+  for limit in @new_limits {
+    chamber.workload_limits[limit.member_id] = limit.workload_limit
+  }
 }
 
 // ## Terms for claims
@@ -129,6 +153,16 @@ pub spec fn Moves.lead_to(self, chamber: Chamber, before: Arrangement, after: Ar
   every post: Post {
     after.has(post) == (@appointed.has(post) or before.has(post) and not @ends(chamber, post))
   }
+}
+
+// Whether `after` is the same chamber, except that it has the limits that the releases give.
+pub spec fn Moves.lead_to_chamber(self, before: Chamber, after: Chamber) -> Bool {
+  identical(after.committees, before.committees)
+    and after.workload_limits.keys() == before.workload_limits.keys()
+    and every id, limit in before.workload_limits {
+      after.workload_limits.get(id)
+        == if @released.get(id) is some(some(given)) { given } else { limit }
+    }
 }
 
 // Why the moves end a post, if they do. Where several reasons are true, the first is given.

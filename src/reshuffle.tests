@@ -35,7 +35,11 @@ test "a substitute who is made a member stops being a substitute" {
 }
 
 test "a released member keeps only what the draft appoints them to" {
-  moves = Moves { released: Set.of([Person.ann.id()]), appointed: Set.of([post(:ann, :finance)]) }
+  moves = Moves {
+    released: Map.of_pairs([(Person.ann.id(), none)]),
+    appointed: Set.of([post(:ann, :finance)]),
+  }
+
   expect moves.changes(small_chamber(), published()).gained.is_empty()
   expect lost_by(moves) == [
     (post(:ann, :finance, :chair), :released),
@@ -47,7 +51,7 @@ test "a released member keeps only what the draft appoints them to" {
 test "where two reasons are true, what a move asked for comes first, and leaving comes last" {
   (chair, substitute) = (post(:ann, :finance, :chair), post(:bo, :tax, :substitute))
   appointed = Set.of([post(:bo, :finance, :chair), post(:bo, :tax)])
-  released = Set.of([Person.ann.id()])
+  released: Map<MemberId, WorkloadLimit?> = Map.of_pairs([(Person.ann.id(), none)])
   expect lost_by(Moves { appointed, released, removed: Set.of([chair]) }).has((chair, :removed))
   expect lost_by(Moves { appointed, released }).has((chair, :released))
 

@@ -12,7 +12,7 @@ import ./plans { Plan }
 import ./posts
 import ./preferences
 import ./publishing { is_plan_for }
-import ./reshuffle { Loss }
+import ./reshuffle { Loss, NewLimit }
 import ./rules { Problem }
 import ./vacancies { Vacancy }
 
@@ -29,6 +29,7 @@ data Review is Json {
   problems: List<Problem>,
   gained: List<Post>,
   lost: List<Loss>,
+  new_limits: List<NewLimit>,
 }
 
 fn review(staff: Staff, edit tx: Tx, id: Int) -> Review {
@@ -52,6 +53,7 @@ fn review(staff: Staff, edit tx: Tx, id: Int) -> Review {
     problems: plan.problems,
     gained: plan.changes.gained,
     lost: plan.changes.lost,
+    new_limits: plan.changes.new_limits,
   }
 }
 
@@ -59,8 +61,10 @@ spec fn shows(review: Review, plan: Plan) -> Bool {
   review.problems == plan.problems
     and review.gained == plan.changes.gained
     and review.lost == plan.changes.lost
+    and review.new_limits == plan.changes.new_limits
     and review.can_publish
-      == (plan.problems.size == 0 and review.gained.size + review.lost.size > 0)
+      == (plan.problems.size == 0
+        and review.gained.size + review.lost.size + review.new_limits.size > 0)
 }
 
 data Suggestions is Json { revision: Int, vacancies: List<Vacancy> }

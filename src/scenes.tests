@@ -86,6 +86,12 @@ pub fn posts_of(member_id: Int) -> List<Text> {
   })
 }
 
+// Every member's workload limit, in the order that they were entered.
+pub fn workload_limits() -> List<Int> {
+  reply = whip().get("/members")
+  List.filled_by(reply.int_at("items.size"), at => reply.int_at("items.{at}.workload_limit"))
+}
+
 pub fn new_draft() -> Int {
   whip().post("/drafts", `{"title":"A secret plan"}`).int_at("id")
 }

@@ -74,7 +74,11 @@ test "after any two moves, the suggestions are the appointments that would work"
     for second in all_posts() {
       check_suggestions(Moves { appointed: Set.of([first, second]) })
       check_suggestions(Moves { removed: Set.of([first, second]) })
-      check_suggestions(Moves { appointed: Set.of([first]), released: Set.of([second.member_id]) })
+      check_suggestions(Moves {
+        appointed: Set.of([first]),
+        released: Map.of_pairs([(second.member_id, none)]),
+      })
+
       if first != second {
         check_suggestions(Moves { appointed: Set.of([first]), removed: Set.of([second]) })
       }
@@ -93,11 +97,11 @@ fn posts_at(seats: [Seat]) -> Set<Post> {
 test "in a longer draft, each suggestion works and adds no problem" (
   given: Seats,
   taken: Seats,
-  released: Set<Person>,
+  released: Map<Person, chamber.WorkloadLimit?>,
 ) {
   check_suggestions(Moves {
     appointed: posts_at(given),
     removed: posts_at(taken).difference(posts_at(given)),
-    released: Set.of(released.map(person => person.id())),
+    released: Map.of_pairs(released.map((person, limit) => (person.id(), limit))),
   })
 }
