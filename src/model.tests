@@ -170,13 +170,21 @@ fn seats_in(reply: Reply, list: Str, field: Str = "") -> List<Text> {
     .sorted()
 }
 
-fn check_notices(draft: Int, before: [Seat], after: [Seat]) {
+fn check_notices(draft: Int, before: [Seat], after: [Seat], was: Limits, now: Limits) {
   for who in 2..=5 {
     reply = whip().get("/notices?draft_id={draft}&member_id={who}")
     expect seats_in(reply, "items.0.gained")
       == names_of(after.filter(seat => seat.who == who and not before.has(seat)))
     expect seats_in(reply, "items.0.lost", ".post")
       == names_of(before.filter(seat => seat.who == who and not after.has(seat)))
+
+    limit = workloads_in(now)[who - 2]
+    if limit == workloads_in(was)[who - 2] {
+      expect not reply.contains("workload")
+    } else {
+      expect reply.int_at("items.0.workload_limit") == limit
+      expect reply.text_at("items.0.text").ends_with(". Your workload limit is now {limit}.")
+    }
   }
 }
 
@@ -212,7 +220,7 @@ test "competing drafts are published, refused and overtaken as in a plain model"
           if is_in_conflict(seats, changed, rival) { overtaken.add(other) }
         }
 
-        check_notices(ids[at], seats, after)
+        check_notices(ids[at], seats, after, limits, new_limits)
         seats = after
         limits = new_limits
         published += 1

@@ -7,7 +7,7 @@ import server/http
 import server/verbs { Verbs }
 import ./access { Bearer, User, Whip }
 import ./accounts { Paging }
-import ./chamber { Chamber, CommitteeId, MemberId, Post }
+import ./chamber { Chamber, CommitteeId, MemberId, Post, WorkloadLimit }
 import ./plans { Plan }
 import ./posts
 import ./reshuffle { Changes, Loss }
@@ -42,14 +42,22 @@ fn by_member(chamber: Chamber, changes: Changes) -> List<(MemberId, Changes)> {
 
   gained = changes.gained.group_by(post => post.member_id)
   lost = changes.lost.group_by(loss => loss.post.member_id)
+  new_limits = changes.new_limits.group_by(limit => limit.member_id)
   chamber.workload_limits.keys().map(id => {
-    (id, Changes { gained: copy gained.get(id) else [], lost: copy lost.get(id) else [] })
+    own = Changes {
+      gained: copy gained.get(id) else [],
+      lost: copy lost.get(id) else [],
+      new_limits: copy new_limits.get(id) else [],
+    }
+
+    (id, own)
   })
 }
 
 spec fn are_own(own: Changes, id: MemberId, changes: Changes) -> Bool {
   own.gained == changes.gained.filter(post => post.member_id == id)
     and own.lost == changes.lost.filter(loss => loss.post.member_id == id)
+    and own.new_limits == changes.new_limits.filter(limit => limit.member_id == id)
 }
 
 // ## Reading
@@ -68,6 +76,7 @@ data Notice is Json {
   text: Text,
   gained: List<Post>,
   lost: List<Loss>,
+  workload_limit: WorkloadLimit?,  // only if the publication changed it
 }
 
 data Filter is http.Query { member_id: Int? = none, draft_id: Int? = none }
@@ -92,15 +101,21 @@ fn list_notices(user: User, edit tx: Tx, filter: Filter, paging: Paging) -> Page
     text: describe(chamber, stored.changes.value),
     gained: stored.changes.value.gained,
     lost: stored.changes.value.lost,
+    workload_limit: stored.changes.value.new_limits.first()?.workload_limit,
   })
 
   Page { items, next: page.next }
 }
 
 fn describe(chamber: Chamber, changes: Changes) -> Text {
-  sentences = changes.gained.map(post => "You are now {title_of(chamber, post)}.")
+  var sentences = changes.gained.map(post => "You are now {title_of(chamber, post)}.")
     + changes.lost.map(loss => "You are no longer {title_of(chamber, loss.post)}.")
-  if sentences.is_empty() { "Your posts are unchanged." } else { sentences.join(" ") }
+  if sentences.is_empty() { sentences.push("Your posts are unchanged.") }
+  for limit in changes.new_limits {
+    sentences.push("Your workload limit is now {limit.workload_limit}.")
+  }
+
+  sentences.join(" ")
 }
 
 fn title_of(chamber: Chamber, post: Post) -> Text {

@@ -2,7 +2,7 @@
 import server/scenarios { Reply }
 import ./scenes {
   ann, appoint, bo, copy_of, cy, draft_of, finance, health, new_draft, posts_of, release, remove,
-  send_fill, send_publish, stage, whip, workload_limits, with_rows,
+  send_fill, send_publish, stage, whip, workload_limits, with_old_rows, with_rows,
 }
 
 with scenarios
@@ -200,4 +200,74 @@ test "a higher limit makes room for the same draft's appointments, and a fill ke
     expect send_publish(draft, revision: 2).status() == 200
     expect workload_limits() == [1, 3, 2] and posts_of(cy) == ["member of {finance}"]
   })
+}
+
+// ## Notices
+
+// The text of each of the member's notices, newest first, and its limit if it has that field.
+fn told(member_id: Int) -> List<(Text, Int?)> {
+  reply = whip().get("/notices?member_id={member_id}")
+  List.filled_by(reply.int_at("items.size"), at => {
+    has_limit = reply.json_at("items.{at}").contains(`"workload_limit"`)
+    limit: Int? = if has_limit { reply.int_at("items.{at}.workload_limit") } else { none }
+    (reply.text_at("items.{at}.text"), limit)
+  })
+}
+
+const off_finance: Str =
+  "You are no longer the chair of Finance. You are no longer a member of Finance."
+
+test "a member is told of their new limit, and nobody else is" {
+  with_three(() => {
+    expect send_publish(draft_of([release(ann, limit: 0)])).status() == 200
+    expect told(ann) == [("{off_finance} Your workload limit is now 0.", 0)]
+    expect told(bo) == [("Your posts are unchanged.", none)]
+  })
+}
+
+test "a notice doesn't mention a limit that stays as it was" {
+  limit: Int? = each(3, none)
+  with_three(() => {
+    expect send_publish(draft_of([release(ann, limit), release(cy, limit: 1)])).status() == 200
+    expect told(ann) == [(off_finance, none)]
+    expect told(cy) == [("Your posts are unchanged. Your workload limit is now 1.", 1)]
+  })
+}
+
+test "a notice keeps the limit that was published, whatever it becomes" {
+  with_three(() => {
+    drafts = [draft_of([release(cy, limit: 0)]), draft_of([release(cy, limit: 2)])]
+    for draft in drafts { expect send_publish(draft).status() == 200 }
+    expect set_by_hand(cy, 5).status() == 204
+    expect told(cy) == [
+      ("Your posts are unchanged. Your workload limit is now 2.", 2),
+      ("Your posts are unchanged. Your workload limit is now 0.", 0),
+    ]
+  })
+}
+
+test "a notice and a release from before there were such limits are as they were" {
+  with_old_rows(
+    migrations: 23,
+    """
+      insert into account (name, role) values ('Ann', 'member');
+      insert into member values (2, 3);
+      insert into committee (name, places, substitute_places) values ('Finance', 1, 0);
+      insert into post values (1, 2, 'member');
+      insert into draft (title, author_id) values ('Published', 1), ('Open', 1);
+      insert into move (draft_id, action, member_id) values (2, 'release', 2);
+      with closed as (update draft set status = 'published' where id = 1)
+      insert into notice (draft_id, member_id, changes)
+      values (1, 2, '\{"gained":[\{"committee_id":1,"member_id":2,"kind":"member"}],"lost":[]}')
+      """,
+    () => {
+      expect moves_of(2) == `[{"id":1,"action":"release","member_id":2}]`
+      expect send_publish(2, revision: 0).status() == 200
+      expect workload_limits() == [3]
+      expect told(ann) == [
+        ("You are no longer a member of Finance.", none),
+        ("You are now a member of Finance.", none),
+      ]
+    },
+  )
 }
