@@ -224,5 +224,16 @@ pub Migrations is db.Schema {
             check (workload_limit is null or action = 'release' and workload_limit between 0 and 30)
         """,
     ),
+
+    // An older copy of the server, which may still be running, would publish only the posts.
+    db_rules.on_update(
+      "publication_sets_limits",
+      "draft",
+      """
+        new.status <> 'published' or not exists (
+          select 1 from move join member on member.id = move.member_id
+          where move.draft_id = new.id and move.workload_limit <> member.workload_limit)
+        """,
+    ),
   ]
 }

@@ -3,7 +3,9 @@ import sql
 import server/scenarios
 import server/test_db
 import ./drafts { Status }
-import ./scenes { appoint, di, draft_of, health, new_draft, refusal_of, send_publish, with_chamber }
+import ./scenes {
+  appoint, di, draft_of, health, new_draft, refusal_of, release, send_publish, with_chamber,
+}
 
 with scenarios
 
@@ -22,6 +24,18 @@ test "a draft is published along with a notice for each member, and neither come
     expect refusal_of_publishing([2, 3, 4]).contains("publication_tells_everyone")
     expect refusal_of("insert into notice (draft_id, member_id, changes) values (1, 2, '\{}')")
       .contains("notice_is_of_publication")
+    expect refusal_of_publishing([2, 3, 4, 5]) == "accepted"
+  })
+}
+
+test "a draft is published only along with its releases' limits, and no other move has one" {
+  with_chamber(() => {
+    _ = draft_of([release(di, limit: 1), release(scenes.cy), appoint(di, health)])
+    expect refusal_of("update move set workload_limit = 1 where id = 3")
+      .contains("only_a_release_has_a_limit")
+
+    expect refusal_of_publishing([2, 3, 4, 5]).contains("publication_sets_limits")
+    expect refusal_of("update member set workload_limit = 1 where id = {di}") == "accepted"
     expect refusal_of_publishing([2, 3, 4, 5]) == "accepted"
   })
 }

@@ -1,4 +1,5 @@
 // A release that sets its member's workload limit.
+import tasks
 import server/scenarios { Reply }
 import ./scenes {
   ann, appoint, bo, copy_of, cy, draft_of, finance, health, new_draft, posts_of, release, remove,
@@ -270,4 +271,67 @@ test "a notice and a release from before there were such limits are as they were
       ]
     },
   )
+}
+
+// ## Failures and races
+
+test "whatever fails, a limit takes effect with the rest of its draft, or not at all" {
+  set_time_limit(5m)
+  with_three(() => {
+    draft = draft_of([release(ann, limit: 0), appoint(cy, finance)])
+    reply = simulate(() => send_publish(draft))
+
+    is_done = whip().get("/drafts/{draft}").text_at("status") == "published"
+    expect is_done or reply.end is not :status(200)
+    expect workload_limits() == if is_done { [0, 3, 3] } else { [3, 3, 3] }
+    expect posts_of(ann).is_empty() == is_done and posts_of(cy).is_empty() != is_done
+    expect told(ann).size == Int(is_done)
+  })
+}
+
+test "a limit that's set by hand during a publication comes before it or after it" {
+  with_three(() => {
+    draft = draft_of([release(bo, limit: 0), release(cy, limit: 1)])
+    statuses = simulate(
+      only: [],
+      () => tasks.all(
+        () => send_publish(draft).status(),
+        () => set_by_hand(ann, 7).status(),
+        () => set_by_hand(cy, 5).status(),
+      ),
+    )
+    expect statuses == (200, 204, 204)
+    expect workload_limits() is [7, 0, 1] | [7, 0, 5]
+  })
+}
+
+test "when two drafts set a limit at once, the member's latest notice has the one that stands" {
+  with_three(() => {
+    // The second only changes anything if it comes after the first.
+    drafts = [draft_of([release(cy, limit: 0)]), draft_of([release(cy, limit: 3)])]
+    replies = simulate(only: [], () => tasks.map_index(2, at => send_publish(drafts[at])))
+    expect replies[0].status() == 200
+    if replies[1].status() == 200 {
+      expect workload_limits() == [3, 3, 3] and told(cy).map(notice => notice.1) == [3, 0]
+    } else {
+      expect replies[1].text_at("code") == "no_changes"
+      expect workload_limits() == [3, 3, 0] and told(cy).map(notice => notice.1) == [0]
+    }
+  })
+}
+
+test "a member isn't both appointed and given a limit of 0 by drafts that are published at once" {
+  with_three(() => {
+    promotion = draft_of([release(cy, limit: 0)])
+    rival = draft_of([remove(bo, health), appoint(cy, health)])
+    (promoted, appointed) =
+      simulate(only: [], () => tasks.all(() => send_publish(promotion), () => send_publish(rival)))
+    if promoted.status() == 200 {
+      expect appointed.text_at("code") == "has_problems"
+      expect workload_limits() == [3, 3, 0] and posts_of(cy).is_empty()
+    } else {
+      expect promoted.text_at("code") == "overtaken" and appointed.status() == 200
+      expect workload_limits() == [3, 3, 3] and posts_of(cy) == ["member of {health}"]
+    }
+  })
 }

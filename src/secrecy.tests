@@ -17,7 +17,12 @@ test "members can't tell that a draft exists, even one that's about them" {
     _ = worlds.secretly(
       owner: whip(),
       outsiders: members + [scenarios.anonymous()],
-      () => stage(new_draft(), [release(ann), appoint(di, finance), appoint(bo, health)]),
+      () => stage(new_draft(), [
+        release(ann, limit: 0),
+        release(cy),
+        appoint(di, finance),
+        appoint(bo, health),
+      ]),
     )
   })
 }
@@ -30,7 +35,7 @@ type Work = copied | reviewed | filled | withdrawn | discarded | refused
 
 // It has a problem, since Finance is full, and its first move has the id 1.
 fn unfinished_draft() -> Int {
-  draft_of([appoint(di, finance), release(cy), appoint(ann, health)])
+  draft_of([appoint(di, finance), release(cy, limit: 0), appoint(ann, health)])
 }
 
 // The whip has to be able to tell that it ran, so work that leaves no trace is done on a copy.
@@ -45,7 +50,7 @@ fn do_work(work: Work, draft: Int) -> Reply {
       with_status(200, whip().get("/drafts/{id}/review"))
     }
     :filled => {
-      id = draft_of([release(ann)])
+      id = draft_of([release(ann, limit: 0)])
       expect send_fill(id, options: `"preview":true`).int_at("appointed.size") == 3
       with_status(200, send_fill(id))
     }
@@ -116,7 +121,12 @@ test "members can't tell which of two drafts with the same result was published"
     plain = draft_of([appoint(di, health)])
     reworked =
       add_to_office("Sam", "staff").post("/drafts", `{"title":"Second thoughts"}`).int_at("id")
-    _ = stage(reworked, [release(ann), appoint(cy, health), appoint(di, health)])
+    _ = stage(reworked, [
+      release(ann, limit: 0),
+      appoint(cy, health),
+      appoint(di, health),
+      release(di, limit: 3),
+    ])
     _ = with_status(200, whip().delete("/drafts/{reworked}/moves/2"))
     members = outsiders()
     _ = worlds.secretly_either(
