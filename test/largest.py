@@ -23,6 +23,11 @@ def refusal(method, path, body):
     return reply["code"]
 
 
+def set_limit_by_hand(n):
+    set_by_hand.add(members[n])
+    return server.call("PATCH", f"/members/{members[n]}", {"workload_limit": WORKLOAD})
+
+
 with running() as server:
     name = "𝔑" * 200
     members = [server.add("/members", name=name, workload_limit=WORKLOAD) for _ in range(MEMBERS)]
@@ -44,12 +49,17 @@ with running() as server:
     for member in members:
         server.ok("PUT", f"/members/{member}/preferences", {"committee_ids": parents[-CHOICES:]})
 
-    # This one takes every post away, and hands out as many as the rest of its moves can.
+    # This one takes every post away, changes every limit, and hands out as many posts as the rest of its
+    # moves can.
+    limits = {member: 4 + member % (WORKLOAD - 4) for member in members}
+    releases = [release(member, workload_limit=limits[member]) for member in reversed(members)]
     new_seats = [appoint(member, parent) for parent in parents[-4:] for member in members]
     sweeping = server.add("/drafts", title=name)
-    timed("POST", f"/drafts/{sweeping}/moves", {"moves": [release(member) for member in members] + new_seats})
+    timed("POST", f"/drafts/{sweeping}/moves", {"moves": releases + new_seats})
     assert refusal("POST", f"/drafts/{sweeping}/moves", {"moves": [appoint(members[0], parents[0])]}) == "too_many_moves"
-    assert len(timed("GET", f"/drafts/{sweeping}/review")["lost"]) == MEMBERS * WORKLOAD
+    review = timed("GET", f"/drafts/{sweeping}/review")
+    assert len(review["lost"]) == MEMBERS * WORKLOAD
+    assert review["new_limits"] == [{"member_id": member, "workload_limit": limits[member]} for member in members]
 
     # This one frees a post in every workload, so everyone is a candidate for all of their choices.
     freeing = server.draft_of([{**appoint(member, parents[0]), "action": "remove"} for member in members])
@@ -67,10 +77,11 @@ with running() as server:
 
     # The office goes on working during the longest publication, and neither of them is refused.
     staged = server.ok("GET", f"/drafts/{freeing}/moves")["items"]
+    set_by_hand = set()
     with meanwhile(
         lambda n: server.call("POST", f"/drafts/{freeing}/moves", {"moves": [release(members[n])]}),
         lambda n: server.call("DELETE", f"/drafts/{freeing}/moves/{staged[n]['id']}"),
-        lambda n: server.call("PATCH", f"/members/{members[n]}", {"workload_limit": WORKLOAD}),
+        set_limit_by_hand,
         lambda n: server.call("PATCH", f"/committees/{parents[n]}", {"places": MEMBERS}),
         lambda n: server.call("PUT", f"/members/{members[n]}/preferences", {"committee_ids": parents[:1]}),
         lambda n: server.call("POST", f"/accounts/{members[n]}/token"),
@@ -80,4 +91,14 @@ with running() as server:
 
     notices = timed("GET", "/notices")["items"]
     assert len(notices) == 100 and all(len(notice["lost"]) == WORKLOAD for notice in notices)
+    assert all(notice["workload_limit"] == limits[notice["member_id"]] for notice in notices)
+
+    # The office set the first few members' limits by hand, which may have been after the publication.
+    saved, page = {}, {"next": ""}
+    while "next" in page:
+        page = server.ok("GET", f"/members?after={page['next']}")
+        saved.update((member["id"], member["workload_limit"]) for member in page["items"])
+    assert all(saved[member] == limits[member] or member in set_by_hand and saved[member] == WORKLOAD
+               for member in members)
+
     timed("DELETE", f"/drafts/{published['overtaken'][-1]}")

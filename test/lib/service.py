@@ -89,5 +89,5 @@ def appoint(member, committee, kind="member"):
     return {"action": "appoint", "member_id": member, "committee_id": committee, "kind": kind}
 
 
-def release(member):
-    return {"action": "release", "member_id": member}
+def release(member, **fields):
+    return {"action": "release", "member_id": member, **fields}
