@@ -104,13 +104,18 @@ pub fn fill(take plan: Plan, take staged: Moves, take terms: Terms) -> Filling {
 }
 
 // A filled draft's review lists no problems, and gives the posts that the claims above are about.
-pub proof fn a_filled_draft_has_no_problems(draft: Filling, moves: Moves) {
+// `chamber` is as it was loaded, without the limits that the draft gives.
+pub proof fn a_filled_draft_has_no_problems(draft: Filling, chamber: Chamber, moves: Moves) {
+  require draft.staged.lead_to_chamber(chamber, draft.plan.chamber)
   require adds_appointments(draft.staged, moves, draft.appointed)
-  claim if plans.plan(draft.plan.chamber, draft.plan.before, moves) returns filled {
+  claim if plans.plan(chamber, draft.plan.before, moves) returns filled {
     filled.problems.is_empty() and filled.after == draft.posts
   }
 
-  if plans.plan(draft.plan.chamber, draft.plan.before, moves) returns filled {
+  if plans.plan(chamber, draft.plan.before, moves) returns filled {
+    reshuffle.the_same_releases_give_the_same_limits(
+      draft.staged, moves, chamber, draft.plan.chamber, filled.chamber,
+    )
     prove every post: Post { moves.appointed.has(post) == draft.moves.appointed.has(post) }
     prove every id: CommitteeId {
       moves.appoints_chair_of(id) == draft.moves.appoints_chair_of(id)

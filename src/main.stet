@@ -25,6 +25,8 @@ import ./reviews
 // Only a publication changes a post or sends a notice, or calls the functions that close a draft.
 // So no other route goes round its claims.
 claim never uses access.editable_posts except [publishing.save]
+claim never uses access.editable_limits except [publishing.set_limits]
+claim never uses publishing.set_limits except [publishing.save]
 claim never uses access.notices_to_send except [notices.send_all]
 claim never uses publishing.save except [publishing.publish]
 claim never uses notices.send_all except [publishing.publish]

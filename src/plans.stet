@@ -25,7 +25,11 @@ pub type Plan {
   }
 
 pub fn plan(take chamber: Chamber, take before: Arrangement, moves: Moves) -> Plan {
-  claim identical(result.before, old before) and moves.lead_to_chamber(old chamber, result.chamber)
+  claim identical(result.before, old before)
+
+  // It's judged by the limits that its releases give, and lists just those that are changes.
+  claim moves.lead_to_chamber(old chamber, result.chamber)
+  claim moves.are_new_limits(old chamber, result.changes.new_limits)
 
   // Only the final arrangement is judged, and a good one is never refused.
   claim result.problems.is_empty()
@@ -58,7 +62,8 @@ pub fn plan(take chamber: Chamber, take before: Arrangement, moves: Moves) -> Pl
 
   changes = moves.changes(chamber, before)
   after = changes.applied_to(before)
-  changes.set_limits_in(edit chamber)
+  changes.set_limits_in(edit chamber.workload_limits)
+  proof reshuffle.new_limits_lead_to_chamber(moves, changes.new_limits, old chamber, chamber)
 
   // Removing a post that isn't held is likely a slip, which would leave the real post in place.
   slips = moves.removed.filter_map(post => {

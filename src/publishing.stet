@@ -37,6 +37,14 @@ fn publish(whip: Whip, edit tx: Tx, id: Int, approval: Approval) -> Published {
   // this transaction read.
   claim before save(_, _, plan) { is_plan_for(id, plan) }
 
+  // Nobody's limit is changed unless one of this draft's releases gives them that limit.
+  claim never uses access.editable_members
+  claim before set_limits(_, _, limits) {
+    any moves.load(_, _, asked) returned staged {
+      asked == id and every limit in limits { staged.gives(limit) }
+    }
+  }
+
   // It succeeds only by saving a plan, closing this draft, sending that plan's notices and marking
   // the drafts that it overtakes. If it fails, the transaction is rolled back.
   claim if succeeds {
@@ -111,6 +119,10 @@ fn save(whip: Whip, edit tx: Tx, plan: Plan) {
 
   claim delete_posts.calls.size <= 1 and db.Tx.insert_all.calls.size <= 1
   claim before delete_posts(_, _, _) { db.Tx.insert_all never called }
+
+  // The plan's limits are saved with its posts, and no others are.
+  claim if succeeds { set_limits(limits: plan.changes.new_limits) returned _ }
+  claim before set_limits(_, _, limits) { limits == plan.changes.new_limits }
 
   // The removals go first, since the index that allows one chair is checked row by row.
   delete_posts(whip, edit tx, plan.changes.lost.map(loss => loss.post))

@@ -1,5 +1,7 @@
 // Works out what a draft's moves do to an arrangement, including the removals that follow from
 // them. The moves take effect together, so their order doesn't matter.
+part proofs/reshuffle
+
 import json { Json }
 import ./chamber { Arrangement, Chamber, CommitteeId, MemberId, Post, WorkloadLimit }
 
@@ -33,6 +35,7 @@ pub fn Moves.changes(self, chamber: Chamber, before: Arrangement) -> Changes {
   }
 
   claim every loss in result.lost { loss.reason == @reason_for(loss.post) }
+  claim @are_new_limits(chamber, result.new_limits)
 
   new_chairs = Set.of(@appointed.filter_map(post => {
     if post.kind is :chair { post.committee_id } else { none }
@@ -49,6 +52,8 @@ pub fn Moves.changes(self, chamber: Chamber, before: Arrangement) -> Changes {
 
 // It leaves out a limit that the member already has.
 fn Moves.new_limits(self, chamber: Chamber) -> List<NewLimit> {
+  claim @are_new_limits(chamber, result)
+
   var limits = chamber.workload_limits.filter_map((member_id, current) => {
     workload_limit = try try @released.get(member_id)
     if workload_limit == current { none } else { NewLimit { member_id, workload_limit } }
@@ -101,9 +106,14 @@ pub fn Changes.applied_to(self, before: Arrangement) -> Arrangement {
   before.difference(Set.of(@lost.map(loss => loss.post))).union(Set.of(@gained))
 }
 
-pub fn Changes.set_limits_in(self, edit chamber: Chamber) {
-  for limit in @new_limits {
-    chamber.workload_limits[limit.member_id] = limit.workload_limit
+pub fn Changes.set_limits_in(self, edit limits: Map<MemberId, WorkloadLimit>) {
+  proved require every limit in @new_limits { limits.has(limit.member_id) }
+  claim are_set(@new_limits, old limits, limits)
+
+  for done, limit in @new_limits {
+    invariant are_set(@new_limits[..done], old limits, limits)
+
+    limits[limit.member_id] = limit.workload_limit
   }
 }
 
@@ -153,6 +163,25 @@ pub spec fn Moves.lead_to(self, chamber: Chamber, before: Arrangement, after: Ar
   every post: Post {
     after.has(post) == (@appointed.has(post) or before.has(post) and not @ends(chamber, post))
   }
+}
+
+pub spec fn Moves.gives(self, limit: NewLimit) -> Bool {
+  @released.get(limit.member_id) is some(some(given)) and given == limit.workload_limit
+}
+
+// Whether they're just the limits that the releases give and the members don't have, by member id.
+pub spec fn Moves.are_new_limits(self, chamber: Chamber, limits: [NewLimit]) -> Bool {
+  (every limit: NewLimit {
+    limits.has(limit)
+      == (@gives(limit)
+        and chamber.workload_limits.get(limit.member_id) is some(current)
+        and current != limit.workload_limit)
+  })
+    and every later in 0..limits.size {
+      every earlier in 0..later {
+        Int(limits[earlier].member_id) < Int(limits[later].member_id)
+      }
+    }
 }
 
 // Whether `after` is the same chamber, except that it has the limits that the releases give.

@@ -168,6 +168,9 @@ pub proof fn a_candidate_can_be_appointed(
   if plans.plan(chamber, before, moves) returns plan
       and plans.plan(chamber, before, more) returns next
       and is_offered(plan.chamber, plan.after, moves, post) {
+    reshuffle.the_same_releases_give_the_same_limits(
+      moves, more, chamber, plan.chamber, next.chamber,
+    )
     takes_it_up(plan.chamber, plan.before, plan.after, moves, more, next.after, post)
     if plan.problems.is_empty() {
       stays_allowed(plan.chamber, plan.after, moves, next.after, post)
