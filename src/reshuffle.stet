@@ -110,11 +110,7 @@ pub fn Changes.set_limits_in(self, edit limits: Map<MemberId, WorkloadLimit>) {
   proved require every limit in @new_limits { limits.has(limit.member_id) }
   claim are_set(@new_limits, old limits, limits)
 
-  for done, limit in @new_limits {
-    invariant are_set(@new_limits[..done], old limits, limits)
-
-    limits[limit.member_id] = limit.workload_limit
-  }
+  for limit in @new_limits { limits[limit.member_id] = limit.workload_limit }
 }
 
 // ## Terms for claims
