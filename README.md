@@ -14,7 +14,8 @@ marked as overtaken.
 
 It listens on `HOST` and `PORT`, or 127.0.0.1:8080. Several copies can share one database.
 
-Here Ann chairs Finance until she's promoted, and Bo takes over:
+Here Ann chairs Finance until she's promoted, and Bo takes over. Her release sets her workload limit to 0,
+so that later fills leave her off committees:
 
     api() { path=$1; shift; curl -s "127.0.0.1:8080$path" -H "Authorization: Bearer $ADMIN_TOKEN" "$@"; echo; }
     api /members --json '{"name": "Ann", "workload_limit": 3}'    # {"id":2}
@@ -29,13 +30,14 @@ Here Ann chairs Finance until she's promoted, and Bo takes over:
     api /drafts/1/publish --json '{"revision": 1}'
 
     api /drafts --json '{"title": "Ann becomes a minister"}'
-    api /drafts/2/moves --json '{"moves": [{"action": "release", "member_id": 2}]}'
+    api /drafts/2/moves --json '{"moves": [{"action": "release", "member_id": 2, "workload_limit": 0}]}'
     api /drafts/2/suggestions    # Bo, for the place on Finance
     api /drafts/2/fill --json '{"revision": 1, "preview": true}'    # Bo, as a member and then the chair
     api /drafts/2/fill --json '{"revision": 1}'                     # The same, saved as revision 2
-    api /drafts/2/review         # no problems, at revision 2
+    api /drafts/2/review         # no problems, at revision 2, and Ann's 0 in new_limits
     api /drafts/2/publish --json '{"revision": 2}'
     api '/notices?member_id=3'   # "You are now a member of Finance. You are now the chair of Finance."
+    api '/notices?member_id=2'   # "You are no longer the chair of Finance. … Your workload limit is now 0."
 
 ## The API
 Every call but `GET /healthz` has a bearer token. The whip may do all that staff may, and staff all that
@@ -55,7 +57,7 @@ a member may.
 | `GET`, `DELETE /drafts/:id` | staff | |
 | `GET`, `POST /drafts/:id/moves` | staff | `moves`. Gives the draft's new `revision` |
 | `DELETE /drafts/:id/moves/:move_id` | staff | Gives the draft's new `revision` |
-| `GET /drafts/:id/review` | staff | `revision`, `can_publish`, `problems`, and the posts `gained` and `lost` |
+| `GET /drafts/:id/review` | staff | `revision`, `can_publish`, `problems`, the posts `gained` and `lost`, and `new_limits` |
 | `GET /drafts/:id/suggestions` | staff | `vacancies`, each with its `candidates`, keenest and then least busy first |
 | `POST /drafts/:id/fill` | staff | `revision`, and optionally `scope`, `passed_over` and `preview`. Gives `revision`, `appointed` and `unfilled` |
 | `POST /drafts/:id/publish` | whip | The `revision` that was reviewed. Gives the ids of the drafts `overtaken` |
@@ -64,6 +66,10 @@ a member may.
   chair also needs a place as a member.
 - **A move's** `action` is to `appoint` to a post, `remove` from one, or `release` a member from all
   of theirs. Their order doesn't matter.
+- **A release** may have a `workload_limit` from 0 to 30, which becomes the member's when the draft is
+  published. The draft's own appointments have to fit it. A review's `new_limits` has the `member_id` and
+  `workload_limit` of each limit that would change, by member id. If a member's does, their notice has
+  `workload_limit`, and its `text` ends by saying so.
 - **A lost post's** `reason` is `removed` or `released`, or else it followed automatically:
   `left_committee` (it needed a place that ended), `chair_replaced`, or `made_member` (for a substitute).
 - **A problem's** `type` is `over_places`, `over_workload`, `missing_place`, `member_and_substitute`
@@ -94,6 +100,10 @@ SQL, and how they turn rows into moves, limits and posts, are only tested.
   every workload limit, every chair sits on their committee, and everyone on a subcommittee sits on its
   parent. A review finds no problems exactly when that's so, nobody substitutes where they're a member,
   and each post that's removed is held. The details of each problem are only tested.
+- **Releases' limits.** A draft is judged by the workload limits that its releases give, and otherwise by
+  those that were read. Its review's `new_limits` has just the ones that differ from the member's own, by
+  member id, and any of those counts as a change. A publication only succeeds if it hands that list over
+  to be saved along with its posts, and it hands over no limit that its releases don't give.
 - **Moves.** Every appointment takes effect, and nobody gains any other post. A post is lost only if a
   move asks for that or keeping it would break a rule. If the published arrangement kept the rules, no
   automatic removal is missed: a post can only be left without the place that it needs if one of the
@@ -112,8 +122,8 @@ SQL, and how they turn rows into moves, limits and posts, are only tested.
 - **Conflicts.** A publication compares itself with every draft that it reads as open. It marks one as
   overtaken exactly when it changes a post of a member or a committee that the draft touches. One that
   isn't marked would still give and end the same posts.
-- **Notices.** One is made for each member, with all of their own changes and nobody else's. Its wording,
-  and who can read it, are only tested.
+- **Notices.** One is made for each member, with all of their own changes, including a new limit, and
+  nobody else's. Its wording and fields, and who can read it, are only tested.
 - **Suggestions.** The vacancies are just the places that a draft leaves open, each listed once, and
   come with the revision that was read. Their candidates are just the members who listed the committee,
   have the places that the post needs and room in their workload, don't hold it, and aren't turned away
@@ -137,24 +147,26 @@ SQL, and how they turn rows into moves, limits and posts, are only tested.
 ### Checked by the database at each commit
 These aren't proved of the saved rows. The database refuses a commit that would break one, whichever
 route or program sends it, and tests send it such writes directly.
-- Places, workloads, chairs and subcommittees. This is all that stops a limit from being lowered past
-  what's published.
+- Places, workloads, chairs and subcommittees. This is all that stops a limit from being lowered by hand
+  past what's published.
 - A subcommittee has none of its own, which the proof about automatic removals takes for granted.
   The proofs about fills need that too, and each fill checks it.
 - A draft begins open, and becomes published only with a notice for each member. A notice is only added
   for a published draft, but another program could change or delete it afterward.
+- Only a release has a workload limit, and a draft becomes published only if each member whom it releases
+  with one then has that limit.
 - Only a published draft overtakes another, and a draft that's published or overtaken is never reopened.
 
 ### Only tested
 - **The SQL.** Generated drafts and changes to limits run on the server and on a plain model, and the
-  saved posts and the notices are compared after each.
+  saved posts, the workload limits and the notices are compared after each.
 - **That members can't see drafts.** Scenes run with and without a secret draft that's staged, copied,
   reviewed, filled, changed, discarded, refused or overtaken, and members have to get the same replies.
   Nothing checks how long a reply takes.
 - **Roles,** and that each page of a member's notices has only their own.
 - **That a member can't fill the database,** since repeating their writes adds no rows.
 - **That a token stops working,** on every route, even if it's revoked while a request is arriving.
-- **That a publication is whole and happens once,** despite crashes and races, and that the largest gets
-  through while the office goes on working.
+- **That a publication is whole and happens once,** with its limits, despite crashes and races, and that the
+  largest gets through while the office goes on working.
 - **That a fill is saved whole or not at all,** despite crashes and races, and that the largest answers
   within 10 seconds. Fills of random chambers are also compared with a slow model.
