@@ -1,6 +1,7 @@
 // A release that sets its member's workload limit.
 import tasks
 import server/scenarios { Reply }
+import server/test_db
 import ./scenes {
   ann, appoint, bo, copy_of, cy, draft_of, finance, health, new_draft, posts_of, release, remove,
   send_fill, send_publish, stage, whip, workload_limits, with_old_rows, with_rows,
@@ -275,18 +276,48 @@ test "a notice and a release from before there were such limits are as they were
 
 // ## Failures and races
 
-test "whatever fails, a limit takes effect with the rest of its draft, or not at all" {
-  set_time_limit(5m)
+// The draft's status, the limits, each post's holder and the number of notices. It's one statement,
+// since a publication whose client was cut off goes on, and may commit between two.
+fn saved_state() -> Text {
+  rows = test_db.rows("""
+    select concat_ws('; ',
+      (select status from draft),
+      (select string_agg(workload_limit::text, ' ' order by id) from member),
+      (select string_agg(member_id || ' on ' || committee_id, ', ' order by member_id) from post),
+      (select count(*) from notice))
+    """)
+  copy rows[0][0] else panic("concat_ws is never null")
+}
+
+const untouched: Str = "open; 3 3 3; 2 on 1, 2 on 1, 3 on 3; 0"
+const promoted: Str = "published; 0 3 3; 3 on 3, 4 on 1; 3"
+
+fn check_whole(publish: fn(Int) -> Reply) {
   with_three(() => {
     draft = draft_of([release(ann, limit: 0), appoint(cy, finance)])
-    reply = simulate(() => send_publish(draft))
+    reply = publish(draft)
+    state = saved_state()
+    expect state == promoted or state == untouched and reply.end is not :status(200)
 
-    is_done = whip().get("/drafts/{draft}").text_at("status") == "published"
-    expect is_done or reply.end is not :status(200)
-    expect workload_limits() == if is_done { [0, 3, 3] } else { [3, 3, 3] }
-    expect posts_of(ann).is_empty() == is_done and posts_of(cy).is_empty() != is_done
-    expect told(ann).size == Int(is_done)
+    again = send_publish(draft)
+    expect again.status() == 200 and state == untouched or again.text_at("code") == "published"
+    expect saved_state() == promoted
+    expect told(ann).map(notice => notice.1) == [0]
   })
+}
+
+test "whatever fails, a limit takes effect with the rest of its draft, or not at all" {
+  set_time_limit(5m)
+  check_whole(draft => simulate(() => send_publish(draft)))
+}
+
+test "a publication that outlasts its client's connection is still whole" {
+  check_whole(
+    draft => simulate(
+      replay: "random_fault(step, 1), random_fault(step, 5), random_fault(step, 6), random_fault(step, 7), order(3261688000), dice(815422)",
+      () => send_publish(draft),
+    )
+  )
 }
 
 test "a limit that's set by hand during a publication comes before it or after it" {
@@ -305,18 +336,19 @@ test "a limit that's set by hand during a publication comes before it or after i
   })
 }
 
-test "when two drafts set a limit at once, the member's latest notice has the one that stands" {
+test "when several drafts set a limit at once, the member's latest notice has the one that stands" {
   with_three(() => {
-    // The second only changes anything if it comes after the first.
-    drafts = [draft_of([release(cy, limit: 0)]), draft_of([release(cy, limit: 3)])]
-    replies = simulate(only: [], () => tasks.map_index(2, at => send_publish(drafts[at])))
-    expect replies[0].status() == 200
-    if replies[1].status() == 200 {
-      expect workload_limits() == [3, 3, 3] and told(cy).map(notice => notice.1) == [3, 0]
-    } else {
-      expect replies[1].text_at("code") == "no_changes"
-      expect workload_limits() == [3, 3, 0] and told(cy).map(notice => notice.1) == [0]
-    }
+    drafts = [0, 2, 3].map(limit => draft_of([release(cy, limit)]))
+    replies = simulate(only: [], () => tasks.map_index(3, at => send_publish(drafts[at])))
+    expect replies[0].status() == 200 and replies[1].status() == 200
+
+    // The last only changes anything if it comes after another.
+    is_changed = replies[2].status() == 200
+    expect is_changed or replies[2].text_at("code") == "no_changes"
+
+    limits = told(cy).filter_map(notice => notice.1)
+    expect limits.sorted() == [0, 2, 3].first_items(if is_changed { 3 } else { 2 })
+    expect limits.last() != 3 and workload_limits() == [3, 3, limits[0]]
   })
 }
 
@@ -324,13 +356,13 @@ test "a member isn't both appointed and given a limit of 0 by drafts that are pu
   with_three(() => {
     promotion = draft_of([release(cy, limit: 0)])
     rival = draft_of([remove(bo, health), appoint(cy, health)])
-    (promoted, appointed) =
+    (limited, appointed) =
       simulate(only: [], () => tasks.all(() => send_publish(promotion), () => send_publish(rival)))
-    if promoted.status() == 200 {
+    if limited.status() == 200 {
       expect appointed.text_at("code") == "has_problems"
       expect workload_limits() == [3, 3, 0] and posts_of(cy).is_empty()
     } else {
-      expect promoted.text_at("code") == "overtaken" and appointed.status() == 200
+      expect limited.text_at("code") == "overtaken" and appointed.status() == 200
       expect workload_limits() == [3, 3, 3] and posts_of(cy) == ["member of {health}"]
     }
   })
