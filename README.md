@@ -93,56 +93,59 @@ a member may.
 
 ## What's proved and what's tested
 ### Proved
-These hold for any chamber, arrangement and moves. A proof sees which values are handed to the
-database, but not what a statement does. So each one stops at the functions that load and save. Their
-SQL, and how they turn rows into moves, limits and posts, are only tested.
+The rules below hold for any chamber, arrangement and moves. Their proofs start from what's been read from
+the database, and end with what's handed over to be saved. For every rule, this much is only tested:
+- That a request's moves are stored as they were sent, and that the reading and saving are right.
+- That a good request succeeds, and which refusal a bad one gets.
+- That the rules survive crashes, and requests that come at the same time.
+
+The rules:
 - **Limits.** A draft is only published if its final arrangement fits every committee's places and
   every workload limit, every chair sits on their committee, and everyone on a subcommittee sits on its
   parent. A review finds no problems exactly when that's so, nobody substitutes where they're a member,
   and each post that's removed is held. The details of each problem are only tested.
-- **Releases' limits.** A draft is judged by the workload limits that its releases give, and otherwise by
-  those that were read. Its review's `new_limits` has just the ones that differ from the member's own, by
-  member id, and any of those counts as a change. A publication only succeeds if it hands that list over
-  to be saved along with its posts, and it hands over no limit that its releases don't give.
+- **Releases' limits.** A member who is released with a limit is judged by it, and everyone else by their
+  own. A review's `new_limits` has just those that differ from the member's own, by member id, and any of
+  them counts as a change. Publishing works that list out afresh, and saves it with the posts. It saves
+  no other limit.
 - **Moves.** Every appointment takes effect, and nobody gains any other post. A post is lost only if a
-  move asks for that or keeping it would break a rule. If the published arrangement kept the rules, no
-  automatic removal is missed: a post can only be left without the place that it needs if one of the
-  draft's own appointments is.
+  move asks for that or keeping it would break a rule. No automatic removal is missed: if the published
+  arrangement keeps the rules, a review only has a `missing_place` if one of the draft's own appointments
+  lacks the place that it needs.
 - **Reasons.** Each lost post has the right `reason`, and the final arrangement bears it out. After
   `chair_replaced`, for instance, someone else really has the chair.
-- **Publishing.** Posts are only saved for a draft that was read as open, at the revision that the whip
-  named. They're worked out from that draft's moves and from the limits and posts that the same
-  transaction read, and the posts to delete and insert lead to just the arrangement that was judged. A
-  publication only succeeds if it also closes its draft, sends its notices and marks its rivals. No
-  other route changes a post or sends a notice. Unless a statement fails, an open draft at the right
-  revision gets as far as being saved, if it has no problems and changes something. That it then succeeds
-  is only tested.
-- **Revisions.** No route adds or withdraws a draft's moves unless the same transaction has created that
-  draft, or has found it open and called the function that raises its revision.
-- **Conflicts.** A publication compares itself with every draft that it reads as open. It marks one as
-  overtaken exactly when it changes a post of a member or a committee that the draft touches. One that
-  isn't marked would still give and end the same posts.
+- **Publishing.** Only an open draft is published, and only at the revision that the whip named. It's judged
+  by the limits and posts as they are then, and what's saved is just the arrangement that was judged. A
+  publication only succeeds if it also closes its draft, sends its notices and marks the drafts that it
+  overtakes. No other route changes a post or sends a notice.
+- **Revisions.** Once a draft has been created, moves are only added or withdrawn while it's open, and
+  along with a new revision.
+- **Conflicts.** A publication overtakes an open draft exactly when it changes a post of a member or a
+  committee that the draft touches, by a move or by a removal that follows from one. A draft that stays
+  open would still give and end the same posts, though its problems and `new_limits` may have changed.
 - **Notices.** One is made for each member, with all of their own changes, including a new limit, and
   nobody else's. Its wording and fields, and who can read it, are only tested.
 - **Suggestions.** The vacancies are just the places that a draft leaves open, each listed once, and
-  come with the revision that was read. Their candidates are just the members who listed the committee,
-  have the places that the post needs and room in their workload, don't hold it, and aren't turned away
-  by the draft. They come keenest and then least busy first. Appointing any one of them gives them the
-  post, and ends no other, except that a substitute who is made a member gives that place up. A draft
-  that had no problems still has none. For one that has problems, it's only tested that this adds no
-  more.
-- **Fills.** A filled draft keeps its earlier moves and has no problems. Nobody loses a post, except a
-  substitute who moves up. Nobody is given one if they're passed over, or put on a full committee that they
-  didn't list. Each appointment is the first, by the order, of all the pairs of a vacancy in scope and a
-  member who may be given it, and no such pair is left at the end. `unfilled` has just the vacancies in
-  scope that remain. The reply is worked out in the same way for a preview, which saves no move or
-  revision. Otherwise just the reply's appointments are handed over to be saved, under at most one new
-  revision, and only for an open draft at the revision that was named, which ends with at most 10,000
-  moves. That `unfilled` is sorted and has no repeats, which refusal is given, and that a good request is
-  answered, are only tested.
-- **Routes.** Apart from the health check, those that list members, committees, posts and notices, and
-  the two for preferences, every route asks for an account of the office's. Signing in, and which roles
-  count as the office's, are only tested.
+  come with the draft's revision.
+  - A candidate listed the committee, doesn't hold the post, and has the places that it needs and room in
+    their workload. Candidates come keenest and then least busy first.
+  - Everyone like that is listed, unless they'd end up as both a member and a substitute, or the draft
+    releases them or removes them from that post. A removal as a member or as a substitute rules out both.
+  - Appointing any one candidate gives them the post and ends no other, except that a substitute who moves
+    up gives that place up. A draft that had no problems still has none. For one that has problems, it's
+    only tested that this adds no more.
+- **Fills.** A filled draft keeps its earlier moves, has no problems, and has at most 10,000 moves.
+  - Filling costs nobody a post, except a substitute who moves up. It gives nothing to those who are passed
+    over, and puts nobody on a full committee that they didn't list.
+  - Appointments are chosen in the order that NOTES.md gives, until no vacancy in scope is left that
+    someone may be given. `unfilled` has just the vacancies in scope that remain. The order of the reply's
+    two lists, and that `unfilled` has no repeats, are only tested.
+  - Only an open draft is filled, and only at the revision that was named. Just the reply's appointments are
+    saved, under at most one new revision. A preview is worked out in the same way, and saves no move or
+    revision.
+- **Routes.** Only the office may call a route, apart from the health check, the lists of members,
+  committees, posts and notices, and the two for preferences. Signing in, which roles count as the
+  office's, and which routes are for the whip alone, are only tested.
 
 ### Checked by the database at each commit
 These aren't proved of the saved rows. The database refuses a commit that would break one, whichever
