@@ -4,7 +4,7 @@ import server/scenarios { Reply }
 import server/test_db
 import ./scenes {
   ann, appoint, bo, copy_of, cy, draft_of, finance, health, new_draft, posts_of, release, remove,
-  send_fill, send_publish, stage, whip, workload_limits, with_old_rows, with_rows,
+  review_of, send_fill, send_publish, set_by_hand, stage, whip, workload_limits, with_old_rows, with_rows,
 }
 
 with scenarios
@@ -80,12 +80,6 @@ test "a draft releases a member only once, whatever the limits" {
 }
 
 // ## Reviewing and publishing
-
-fn review_of(draft: Int) -> Reply { whip().get("/drafts/{draft}/review") }
-
-fn set_by_hand(member_id: Int, limit: Int) -> Reply {
-  whip().patch("/members/{member_id}", "\{\"workload_limit\":{limit}}")
-}
 
 test "publishing a release sets that member's limit, and nobody else's" {
   with_three(() => {

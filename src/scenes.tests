@@ -52,6 +52,26 @@ pub fn with_chamber(scene: fn()) {
   )
 }
 
+// Finance and Health have one place each, and there's no Tax. A first draft has made Ann a member and
+// the chair of Finance, and put Bo on Health. Cy would like Finance.
+pub fn with_small_chamber(scene: fn()) {
+  with_rows(
+    """
+      insert into account (name, role) select unnest(array['Ann', 'Bo', 'Cy', 'Di']), 'member';
+      insert into member values (2, 3), (3, 3), (4, 3), (5, 3);
+      insert into committee (id, name, places, substitute_places)
+      values (1, 'Finance', 1, 0), (3, 'Health', 1, 0);
+      alter sequence committee_id_seq restart with 4;
+      insert into preference values (4, 1, 1)
+      """,
+    () => {
+      opening = [appoint(ann, finance), appoint(ann, finance, "chair"), appoint(bo, health)]
+      expect send_publish(draft_of(opening)).status() == 200
+      scene()
+    },
+  )
+}
+
 pub fn with_token(name: Str, token: Str) -> TestClient {
   as_user(name).with_header("authorization", "Bearer {token}")
 }
@@ -90,6 +110,10 @@ pub fn posts_of(member_id: Int) -> List<Text> {
 pub fn workload_limits() -> List<Int> {
   reply = whip().get("/members")
   List.filled_by(reply.int_at("items.size"), at => reply.int_at("items.{at}.workload_limit"))
+}
+
+pub fn set_by_hand(member_id: Int, limit: Int) -> Reply {
+  whip().patch("/members/{member_id}", "\{\"workload_limit\":{limit}}")
 }
 
 pub fn new_draft() -> Int {
@@ -132,6 +156,10 @@ pub fn draft_of(moves: [Text]) -> Int {
 pub fn copy_of(draft: Int) -> Reply {
   whip().post("/drafts", json.object().put("title", "Again").put("copy_of", draft).finish())
 }
+
+pub fn review_of(draft: Int) -> Reply { whip().get("/drafts/{draft}/review") }
+
+pub fn revision_of(draft: Int) -> Int { whip().get("/drafts/{draft}").int_at("revision") }
 
 pub fn send_publish(draft: Int, revision: Int = 1) -> Reply {
   whip().post("/drafts/{draft}/publish", json.object().put("revision", revision).finish())
