@@ -102,6 +102,18 @@ fn try_setting(edit limits: Limits, setting: Setting, seats: [Seat]) -> Bool {
   true
 }
 
+// Gives a new revision to each of the `open` drafts that has a limit for a member whose own
+// changed.
+fn revise(edit revisions: [Int], proposals: [List<Step>], open: [Int], was: Limits, now: Limits) {
+  for at in open {
+    is_stale = proposals[at].any(step => {
+      step is :release(who, some(_)) and workloads_in(was)[who - 2] != workloads_in(now)[who - 2]
+    })
+
+    if is_stale { revisions[at] += 1 }
+  }
+}
+
 fn differences(a: [Seat], b: [Seat]) -> List<Seat> {
   a.filter(seat => not b.has(seat)) + b.filter(seat => not a.has(seat))
 }
@@ -197,17 +209,20 @@ test "competing drafts are published, refused and overtaken as in a plain model"
   with_chamber(() => {
     proposals = given.map(steps => without_repeats(steps))
     ids = proposals.map(steps => draft_of(steps.map(step => step.json())))
-    var seats = copy first_seats, overtaken = Set<Int>(), published = 0, limits = Limits()
+    var seats = copy first_seats, published = 0, limits = Limits()
+    var open = List.filled_by(ids.size, at => at), revisions = List.filled(ids.size, 1)
     for at, steps in proposals {
       if settings.get(at) is some(setting) {
+        was = copy limits
         expect setting.send().status()
           == if try_setting(edit limits, setting, seats) { 204 } else { 409 }
+        revise(edit revisions, proposals, open, was, limits)
       }
 
       (after, new_limits) = (reshuffled(seats, steps), limits_after(limits, steps))
       changed = differences(seats, after)
-      reply = send_publish(ids[at])
-      if overtaken.has(at) {
+      reply = send_publish(ids[at], revisions[at])
+      if not open.has(at) {
         expect reply.text_at("code") == "overtaken"
       } else if not is_lawful(after, new_limits)
           or steps.any(step => step is :remove(seat) and not seats.has(seat)) {
@@ -216,10 +231,8 @@ test "competing drafts are published, refused and overtaken as in a plain model"
         expect reply.text_at("code") == "no_changes"
       } else {
         expect reply.int_at("gained") + reply.int_at("lost") == changed.size
-        for other, rival in proposals {
-          if is_in_conflict(seats, changed, rival) { overtaken.add(other) }
-        }
-
+        open.retain(other => other != at and not is_in_conflict(seats, changed, proposals[other]))
+        revise(edit revisions, proposals, open, limits, new_limits)
         check_notices(ids[at], seats, after, limits, new_limits)
         seats = after
         limits = new_limits
@@ -228,6 +241,7 @@ test "competing drafts are published, refused and overtaken as in a plain model"
 
       expect saved_seats() == names_of(seats)
       expect scenes.workload_limits() == workloads_in(limits)
+      expect ids.map(id => scenes.revision_of(id)) == revisions
     }
 
     for who in 2..=5 {

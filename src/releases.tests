@@ -4,7 +4,8 @@ import server/scenarios { Reply }
 import server/test_db
 import ./scenes {
   ann, appoint, bo, copy_of, cy, draft_of, finance, health, new_draft, posts_of, release, remove,
-  review_of, send_fill, send_publish, set_by_hand, stage, whip, workload_limits, with_old_rows, with_rows,
+  review_of, send_fill, send_publish, set_by_hand, stage, whip, workload_limits, with_old_rows,
+  with_rows,
 }
 
 with scenarios

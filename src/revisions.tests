@@ -1,8 +1,9 @@
 // Publishing changes just the limits that a review at that revision showed.
+import json
 import server/scenarios
 import ./scenes {
-  ann, bo, cy, di, draft_of, health, posts_of, release, remove, review_of, revision_of, send_fill,
-  send_publish, set_by_hand, whip, with_small_chamber, workload_limits,
+  ann, bo, copy_of, cy, di, draft_of, health, posts_of, release, remove, review_of, revision_of,
+  send_fill, send_publish, set_by_hand, whip, with_small_chamber, workload_limits,
 }
 
 with scenarios
@@ -56,5 +57,76 @@ test "a draft keeps its revision while the limits that it gives are left as they
     expect revision_of(draft) == 1
     expect send_publish(draft).status() == 200
     expect workload_limits() == [0, 2, 3, 3]
+  })
+}
+
+// ## Any history
+
+type Who = Int where 2 <= it <= 5
+type Amount = Int where 0 <= it <= 4
+type Releases = List<(Who, Amount?)> where 1 <= it.size <= 3
+type Proposals = List<Releases> where 3 <= it.size <= 5
+type Position = Int where 0 <= it <= 9
+
+// A position is in the list of the drafts so far, or of the reviews.
+type Event = duplicate(Position) | set(Who, Amount) | publish(Position)
+type Events = List<Event> where 8 <= it.size <= 16
+
+data Shown { draft: Int, revision: Int, new_limits: Text }
+
+// Returns what the review of each open draft shows now.
+fn review_all() -> List<Shown> {
+  open = whip().get("/drafts?status=open")
+  List.filled_by(open.int_at("items.size"), at => {
+    draft = open.int_at("items.{at}.id")
+    review = review_of(draft)
+    Shown { draft, revision: review.int_at("revision"), new_limits: review.json_at("new_limits") }
+  })
+}
+
+// Returns the limits that differ, as a review lists them.
+fn changes_between(before: [Int], after: [Int]) -> Text {
+  changed = [ann, bo, cy, di].filter(id => before[id - ann] != after[id - ann])
+  items = changed.map(id => {
+    json.object().put("member_id", id).put("workload_limit", after[id - ann]).finish()
+  })
+
+  "[{items.join(",")}]"
+}
+
+fn publish_as_reviewed(review: Shown) {
+  before = workload_limits()
+  is_published = send_publish(review.draft, review.revision).status() == 200
+  expect changes_between(before, workload_limits())
+    == if is_published { review.new_limits } else { "[]" }
+}
+
+test "whatever has happened since a review, its revision stands for the limits that it showed" (
+  given: Proposals,
+  events: Events,
+) {
+  set_time_limit(5m)
+  with_small_chamber(() => {
+    var drafts = given.map(releases => {
+      draft_of(Map.of_pairs(releases).map((who, limit) => release(who, limit)))
+    })
+
+    var reviews = review_all()
+    for event in events {
+      match event {
+        :duplicate(at) => drafts.push(copy_of(drafts[at % drafts.size]).int_at("id"))
+        :set(who, limit) => _ = set_by_hand(who, limit)
+        :publish(at) => if reviews.get(at) is some(review) { publish_as_reviewed(review) }
+      }
+
+      for now in review_all() {
+        match reviews.first_where(was => (was.draft, was.revision) == (now.draft, now.revision)) {
+          some(was) => expect now == was
+          none => reviews.push(now)
+        }
+      }
+    }
+
+    for review in reviews { publish_as_reviewed(review) }
   })
 }

@@ -52,8 +52,8 @@ pub fn with_chamber(scene: fn()) {
   )
 }
 
-// Finance and Health have one place each, and there's no Tax. A first draft has made Ann a member and
-// the chair of Finance, and put Bo on Health. Cy would like Finance.
+// Finance and Health have one place each, and there's no Tax. A first draft has made Ann a member
+// and the chair of Finance, and put Bo on Health. Cy would like Finance.
 pub fn with_small_chamber(scene: fn()) {
   with_rows(
     """
