@@ -27,6 +27,7 @@
     shown.
 15. A release's limit takes effect together with the rest of its draft, or not at all.
 16. Publishing changes no limit but those that its releases give.
+17. Publishing changes just the limits that a review at that revision showed.
 
 ## Other rules
 - Every member of the chamber gets a notice, which says so if their own posts haven't changed.
@@ -51,8 +52,8 @@
 - A limit can't be lowered by hand past what's published. Publish the removals first.
 - A release lasts for one draft. To keep a minister off committees afterward, or a member who has
   left, give the release a `workload_limit` of 0. Members and committees are never deleted.
-- A release's limit replaces whatever the member has when it's published, even one that was set by hand
-  after the review. Staff can change it by hand afterward, and the notice still says what was published.
+- Staff can change a release's limit by hand once it's published, and the notice still says what was
+  published.
 - A draft releases a member at most once. To change the release's limit, withdraw it and add another.
 - A subcommittee has no subcommittees, and its parent never changes.
 - Anyone in the office may change or discard any draft that isn't published, whoever wrote it.
@@ -69,7 +70,8 @@
   those it goes by the member's rank for the committee (unlisted last), the fewest posts held, the lowest
   member id and the lowest committee id.
 - A fill is tied only to the draft's revision. It gives what a preview would show at that moment, which
-  differs from an earlier one if a preference, a limit or the published posts have changed since.
+  differs from an earlier one if a preference, the published posts or a limit that the draft doesn't give
+  have changed since.
 - A fill's scope `opened` goes by the published numbers, so it also refills a place that the draft meant
   to leave empty. Under `all`, a committee with no places still has its chair listed as unfilled.
 - A fill looks at `passed_over` after the draft's status and revision, and before its problems. So

@@ -70,6 +70,9 @@ a member may.
   published. The draft's own appointments have to fit it. A review's `new_limits` has the `member_id` and
   `workload_limit` of each limit that would change, by member id. If a member's does, their notice has
   `workload_limit`, and its `text` ends by saying so.
+- **A draft's** `revision` goes up when its moves change. It also goes up when a member's limit changes, by
+  hand or by a publication, if the draft releases them with a limit and stays open. One call raises it by
+  one, however many limits it changes. Setting a limit to what it already is changes no revision.
 - **A lost post's** `reason` is `removed` or `released`, or else it followed automatically:
   `left_committee` (it needed a place that ended), `chair_replaced`, or `made_member` (for a substitute).
 - **A problem's** `type` is `over_places`, `over_workload`, `missing_place`, `member_and_substitute`

@@ -8,6 +8,7 @@ import server/row
 import server/verbs { Verbs }
 import ./access { Bearer, Staff, Whip }
 import ./accounts { Added, Name, Paging }
+import ./chamber { MemberId }
 
 pub fn add_routes(edit router: http.Router<Bearer>) {
   router.read("GET /drafts", list_drafts)
@@ -24,7 +25,8 @@ pub type Status = open | published | overtaken
 pub Status is Json
 pub Status is Row
 
-// `revision` goes up each time that the moves change.
+// `revision` goes up each time that the moves change, or the limit of a member whom they release
+// with one.
 pub data Draft is Json, Row {
   id: Int,
   title: Text,
@@ -99,6 +101,18 @@ pub fn find_open(staff: Staff, edit tx: Tx, id: Int) -> Draft {
     :published => fail error.conflict("The draft has been published.", code: "published")
     :overtaken => fail error.conflict("A conflicting draft was published first.", code: "overtaken")
   }
+}
+
+// A release's limit is only shown in a review if it differs from the member's. So once these
+// members' limits have changed, the drafts that give them one have to be reviewed again.
+pub fn revise_for_limits(staff: Staff, edit tx: Tx, member_ids: [MemberId]) {
+  tx.execute("""
+    update {access.drafts(staff)} set revision = revision + 1
+    where status = 'open' and exists (
+      select 1 from {access.moves(staff)}
+      where move.draft_id = draft.id and move.action = 'release'
+        and move.member_id = any({member_ids}) and move.workload_limit is not null)
+    """)
 }
 
 pub fn open_ids(staff: Staff, edit tx: Tx) -> List<Int> {

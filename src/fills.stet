@@ -64,7 +64,7 @@ fn fill(staff: Staff, edit tx: Tx, id: Int, request: Request) -> Filled {
 
   draft = drafts.find_open(staff, edit tx, id)
   if draft.revision != request.revision {
-    fail error.conflict("The draft's moves have changed. Review it again.", code: "revised")
+    fail error.conflict("The draft has been revised. Review it again.", code: "revised")
   }
 
   staged = moves.load(staff, edit tx, id)

@@ -34,6 +34,10 @@ claim never uses drafts.close_as_published except [publishing.publish]
 claim never uses drafts.close_as_overtaken except [publishing.mark_overtaken]
 claim never uses publishing.mark_overtaken except [publishing.publish]
 
+// Only these two and a publication write a member's limit. One that changes it has to call
+// `drafts.revise_for_limits`.
+claim never uses access.editable_members except [members.add_member, members.change_member]
+
 // A draft's moves change only in a transaction that has created it, or has found it open and given
 // it a new revision. So the revision that the whip names stands for one set of moves.
 claim before access.editable_moves(_, draft_id) inside db.change {

@@ -9,6 +9,7 @@ import server/verbs { Verbs }
 import ./access { Bearer, Staff, User }
 import ./accounts { Added, Name, Paging }
 import ./chamber { MemberId, WorkloadLimit }
+import ./drafts
 
 pub fn add_routes(edit router: http.Router<Bearer>) {
   router.read("GET /members", list_members)
@@ -52,8 +53,11 @@ fn change_member(staff: Staff, edit tx: Tx, id: Int, changes: MemberChanges) {
   tx.must_change("""
     update {access.member_accounts(staff)} set name = coalesce({changes.name}, name) where id = {id}
     """)
-  tx.must_change("""
-    update {access.editable_members(staff)}
-    set workload_limit = coalesce({changes.workload_limit}, workload_limit) where id = {id}
-    """)
+
+  limit = changes.workload_limit else return
+  was = error.found(tx.one<Int>("select workload_limit from {access.members()} where id = {id}"))
+  tx.must_change(
+    "update {access.editable_members(staff)} set workload_limit = {limit} where id = {id}"
+  )
+  if limit != was { drafts.revise_for_limits(staff, edit tx, [MemberId(id)]) }
 }

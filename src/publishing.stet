@@ -20,7 +20,7 @@ pub fn add_routes(edit router: http.Router<Bearer>) {
   router.with(posts.whole_chamber, group => group.change("POST /drafts/:id/publish", publish))
 }
 
-// The whip names the revision that they reviewed, so a move that's added later isn't published
+// The whip names the revision that they reviewed, so no move or change to a limit is published
 // unseen.
 data Approval is Json { revision: Int }
 data Published is Json { gained: Int, lost: Int, overtaken: List<Int> }
@@ -61,6 +61,20 @@ fn publish(whip: Whip, edit tx: Tx, id: Int, approval: Approval) -> Published {
   claim save.calls.size <= 1 and notices.send_all.calls.size <= 1
   claim drafts.close_as_published.calls.size <= 1
 
+  // The drafts that stay open are revised once, for just the members whose limits it changes.
+  claim if succeeds {
+    any save(_, _, saved) returned _ {
+      any drafts.revise_for_limits(_, _, member_ids) returned _ {
+        member_ids == saved.changes.new_limits.map(limit => limit.member_id)
+      }
+    }
+  }
+
+  claim drafts.revise_for_limits.calls.size <= 1
+  claim before drafts.revise_for_limits(_, _, _) {
+    drafts.close_as_published called and mark_overtaken returned _
+  }
+
   // Unless the database fails, an open draft at the right revision is judged, and isn't refused if
   // it has no problems and changes something.
   claim after drafts.find_open(_, _, _) returned found {
@@ -80,7 +94,7 @@ fn publish(whip: Whip, edit tx: Tx, id: Int, approval: Approval) -> Published {
 
   draft = drafts.find_open(whip.staff, edit tx, id)
   if draft.revision != approval.revision {
-    fail error.conflict("The draft's moves have changed. Review it again.", code: "revised")
+    fail error.conflict("The draft has been revised. Review it again.", code: "revised")
   }
 
   staged = moves.load(whip.staff, edit tx, id)
@@ -99,6 +113,8 @@ fn publish(whip: Whip, edit tx: Tx, id: Int, approval: Approval) -> Published {
   save(whip, edit tx, plan)
   drafts.close_as_published(whip, edit tx, id)
   overtaken = mark_overtaken(whip, edit tx, id, plan)
+  limited = plan.changes.new_limits.map(limit => limit.member_id)
+  drafts.revise_for_limits(whip.staff, edit tx, limited)
   Published { gained: plan.changes.gained.size, lost: plan.changes.lost.size, overtaken }
 }
 

@@ -4,8 +4,8 @@ import server/scenarios { Reply }
 import server/test_db
 import ./scenes {
   ann, appoint, bo, copy_of, cy, draft_of, finance, health, new_draft, posts_of, release, remove,
-  review_of, send_fill, send_publish, set_by_hand, stage, whip, workload_limits, with_old_rows,
-  with_rows,
+  review_of, revision_of, send_fill, send_publish, set_by_hand, stage, whip, workload_limits,
+  with_old_rows, with_rows,
 }
 
 with scenarios
@@ -138,7 +138,7 @@ test "a changed limit overtakes nothing, and can be changed again by a draft or 
     rival = draft_of([remove(bo, health), appoint(cy, health)])
     expect send_publish(first).json_at("overtaken") == "[]"
     expect send_publish(rival).text_at("code") == "has_problems"
-    expect send_publish(second).json_at("overtaken") == "[]"
+    expect send_publish(second, revision: 2).json_at("overtaken") == "[]"
     expect workload_limits() == [3, 3, 2]
 
     expect set_by_hand(cy, 5).status() == 204
@@ -234,7 +234,7 @@ test "a notice doesn't mention a limit that stays as it was" {
 test "a notice keeps the limit that was published, whatever it becomes" {
   with_three(() => {
     drafts = [draft_of([release(cy, limit: 0)]), draft_of([release(cy, limit: 2)])]
-    for draft in drafts { expect send_publish(draft).status() == 200 }
+    for at, draft in drafts { expect send_publish(draft, revision: at + 1).status() == 200 }
     expect set_by_hand(cy, 5).status() == 204
     expect told(cy) == [
       ("Your posts are unchanged. Your workload limit is now 2.", 2),
@@ -318,23 +318,35 @@ test "a publication that outlasts its client's connection is still whole" {
 test "a limit that's set by hand during a publication comes before it or after it" {
   with_three(() => {
     draft = draft_of([release(bo, limit: 0), release(cy, limit: 1)])
-    statuses = simulate(
+    (published, for_ann, for_cy) = simulate(
       only: [],
       () => tasks.all(
-        () => send_publish(draft).status(),
+        () => send_publish(draft),
         () => set_by_hand(ann, 7).status(),
         () => set_by_hand(cy, 5).status(),
       ),
     )
-    expect statuses == (200, 204, 204)
-    expect workload_limits() is [7, 0, 1] | [7, 0, 5]
+    expect (for_ann, for_cy) == (204, 204)
+    if published.status() == 200 {
+      expect workload_limits() == [7, 0, 5] and revision_of(draft) == 1
+    } else {
+      expect published.text_at("code") == "revised" and workload_limits() == [7, 3, 5]
+      expect send_publish(draft, revision: 2).status() == 200 and workload_limits() == [7, 0, 1]
+    }
   })
+}
+
+// Whenever it's refused as revised, it's tried at the next revision.
+fn publish_at_latest(draft: Int, revision: Int = 1) -> Reply {
+  reply = send_publish(draft, revision)
+  if revision == 3 or not reply.contains(`"code":"revised"`) { return reply }
+  publish_at_latest(draft, revision + 1)
 }
 
 test "when several drafts set a limit at once, the member's latest notice has the one that stands" {
   with_three(() => {
     drafts = [0, 2, 3].map(limit => draft_of([release(cy, limit)]))
-    replies = simulate(only: [], () => tasks.map_index(3, at => send_publish(drafts[at])))
+    replies = simulate(only: [], () => tasks.map_index(3, at => publish_at_latest(drafts[at])))
     expect replies[0].status() == 200 and replies[1].status() == 200
 
     // The last only changes anything if it comes after another.
@@ -344,6 +356,10 @@ test "when several drafts set a limit at once, the member's latest notice has th
     limits = told(cy).filter_map(notice => notice.1)
     expect limits.sorted() == [0, 2, 3].first_items(if is_changed { 3 } else { 2 })
     expect limits.last() != 3 and workload_limits() == [3, 3, limits[0]]
+
+    // Each was revised by all that came before it.
+    published = drafts.first_items(limits.size).map(draft => revision_of(draft))
+    expect published.sorted() == [1, 2, 3].first_items(limits.size)
   })
 }
 

@@ -1,5 +1,6 @@
 // Publishing changes just the limits that a review at that revision showed.
 import json
+import tasks
 import server/scenarios
 import ./scenes {
   ann, bo, copy_of, cy, di, draft_of, health, posts_of, release, remove, review_of, revision_of,
@@ -57,6 +58,51 @@ test "a draft keeps its revision while the limits that it gives are left as they
     expect revision_of(draft) == 1
     expect send_publish(draft).status() == 200
     expect workload_limits() == [0, 2, 3, 3]
+  })
+}
+
+test "a draft that's overtaken or published keeps its revision" {
+  with_small_chamber(() => {
+    drafts = [draft_of([release(ann, limit: 0)]), draft_of([release(ann, limit: 1)])]
+    expect send_publish(drafts[0]).json_at("overtaken") == "[{drafts[1]}]"
+    expect set_by_hand(ann, 2).status() == 204
+    expect drafts.map(draft => revision_of(draft)) == [1, 1]
+  })
+}
+
+// ## Races
+
+test "limits that are changed at once each give a new revision" {
+  with_small_chamber(() => {
+    draft = draft_of([release(cy, limit: 1), release(di, limit: 1)])
+    statuses =
+      simulate(only: [], () => tasks.map_index(3, at => set_by_hand([cy, di, di][at], 0).status()))
+    expect statuses == [204, 204, 204] and revision_of(draft) == 3
+  })
+}
+
+test "a limit that changes while a release is staged or copied, and then reviewed, isn't missed" {
+  is_copy = each(false, true)
+  with_small_chamber(() => {
+    closed = draft_of([release(cy, limit: 3), release(di, limit: 1)])
+    expect send_publish(closed).status() == 200
+    ((draft, review), status) = simulate(
+      only: [],
+      () => tasks.all(
+        () => {
+          id = if is_copy {
+            copy_of(closed).int_at("id")
+          } else {
+            draft_of([release(cy, limit: 3)])
+          }
+
+          (id, review_of(id))
+        },
+        () => set_by_hand(cy, 0).status(),
+      ),
+    )
+    is_shown = review.int_at("new_limits.size") == 1
+    expect status == 204 and (revision_of(draft) == review.int_at("revision")) == is_shown
   })
 }
 
