@@ -169,3 +169,52 @@ test "a member who keeps writing takes up no more rows than they did at first" {
     expect rows_in_each_table() == at_first
   })
 }
+
+// Returns a path and a body that work for the whip in `with_chamber`, once there's a draft that
+// appoints Di to Health.
+fn working_request(method: Str, pattern: Str) -> (Text, Text) {
+  is_about_ann = pattern.starts_with("/members") or pattern.starts_with("/accounts")
+  path = fill_in_path(pattern, [if is_about_ann { "{ann}" } else { "1" }])[0]
+  (path, body_for("{method} {pattern}"))
+}
+
+table body_for(route: Str) -> Text {
+  "POST /accounts"                        => `{"name":"Sam","role":"staff"}`
+  "POST /members" or "PATCH /members/:id" => `{"name":"Ed","workload_limit":4}`
+  "POST /committees" or "PATCH /committees/:id" => `{"name":"Farming","places":3}`
+  "PUT /members/:id/preferences"          => `{"committee_ids":[1,3]}`
+  "POST /drafts"                          => `{"title":"Again","copy_of":1}`
+  "POST /drafts/:id/moves"                => `{"moves":[{"action":"release","member_id":2}]}`
+  "POST /drafts/:id/fill"                 => `{"revision":1,"scope":"all"}`
+  "POST /drafts/:id/publish"              => `{"revision":1}`
+  else                                    => ""
+}
+
+// Every name that some route takes, and a few that none does.
+const query_names: [Str] = [
+  "after", "limit", "committee_id", "member_id", "draft_id", "status", "preview", "id", "Limit",
+]
+
+// No route can use this value. So it's refused whether or not the route takes the name, unless the
+// name is ignored.
+test "no route ignores a name in its query, and a request that has a bad one changes nothing" {
+  with_chamber(() => {
+    _ = draft_of([appoint(di, health)])
+    rows = rows_of(other_tables + draft_tables)
+    var ignored = List<Text>()
+    for (method, pattern) in served_routes().filter(route => route.1 != "/healthz") {
+      (path, body) = working_request(method, pattern)
+      for name in query_names {
+        reply = whip().call(method, "{path}?{name}=!", body)
+        if reply.status() != 400 or not reply.contains(name) {
+          ignored.push("{method} {pattern}?{name}")
+        }
+      }
+
+      expect anonymous().call(method, "{path}?preview=true", body).status() == 401
+    }
+
+    expect ignored == []
+    expect rows_of(other_tables + draft_tables) == rows
+  })
+}
