@@ -28,6 +28,7 @@
 15. A release's limit takes effect together with the rest of its draft, or not at all.
 16. Publishing changes no limit but those that its releases give.
 17. Publishing changes just the limits that a review at that revision showed.
+18. A request with a name in its query that its route doesn't take changes nothing.
 
 ## Other rules
 - Every member of the chamber gets a notice, which says so if their own posts haven't changed.
@@ -80,6 +81,8 @@
   `chair_replaced` or `made_member`, `left_committee`.
 - Notices are numbered without gaps, so a member can't count the publications that were rolled back.
 - A notice's `text` uses the committees' names as they are when it's read.
+- A query's names are looked at after the caller's token and the route's role, and before the ids in the
+  path or the body. If several are wrong, the error names the first.
 - `/healthz` says that the process is serving, even while the database is down.
 - The office has no quota on its idempotency keys or its overtaken drafts.
 - Work that's already running when its token is revoked may finish, as though it had come first.

@@ -86,7 +86,10 @@ a member may.
   committee. Each vacancy that's left `unfilled` has its `open_places` in that scope.
 - **A fill or its preview is refused** with 409 and the first that applies of `published` or `overtaken`,
   `revised`, `has_problems` and `too_many_moves`, or with 400 and `unknown_member`.
-- **A list** has up to 100 `items`. Pass its `next` as `?after=` for more.
+- **A list** has up to 100 `items`. Pass its `next` as `?after=` for more, and `?limit=` for fewer.
+- **A name in the query** that the route doesn't take gives 400, with that name as its `field`, and nothing
+  is done. A list takes `after`, `limit` and its filters above, and other routes take none. `/healthz`
+  ignores its query.
 - **A write that's repeated** with the same `idempotency-key` header is done once. Setting preferences
   and replacing a token ignore that header, and are done each time.
 - **The limits** are 2,000 members, 500 committees, 30 posts and 50 preferences for each member, 100

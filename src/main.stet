@@ -20,6 +20,7 @@ import ./notices
 import ./posts
 import ./preferences
 import ./publishing
+import ./queries
 import ./reviews
 
 // Only a publication changes a post or sends a notice, or calls the functions that close a draft.
@@ -112,6 +113,7 @@ fn main() {
         request => access.sign_in(request, admin_token),
         http.json_errors,
         add_routes,
+        order: queries.KnownNamesOnly {},
       )
     }
   })

@@ -1,6 +1,6 @@
 import server/scenarios { anonymous }
 import ./scenes {
-  ann, draft_of, finance, release, revision_of, send_fill, whip, with_small_chamber,
+  ann, draft_of, finance, release, revision_of, send_fill, sign_in, whip, with_small_chamber,
 }
 
 with scenarios
@@ -33,5 +33,51 @@ test "a read refuses a name that isn't its own, and the health check ignores its
     expect whip().get("{path}&after={first.text_at("next")}").json_at("items")
       == `[{"committee_id":1,"member_id":2,"kind":"member"}]`
     expect anonymous().get("/healthz?x=1").status() == 200
+  })
+}
+
+test "a name is judged once it's decoded, whatever its value or its place" {
+  with_small_chamber(() => {
+    for query in ["x", "x=", "%78=1", "limit=1&x=1", "&&x=1&limit=1"] {
+      expect whip().get("/posts?{query}").text_at("field") == "x"
+    }
+
+    for query in ["", "&", "committee_id="] {
+      expect whip().get("/posts?{query}").int_at("items.size") == 3
+    }
+
+    expect whip().get("/posts?%6cimit=1").int_at("items.size") == 1
+  })
+}
+
+test "each list takes its own names, in a HEAD too, and a caller's role is looked at first" {
+  with_small_chamber(() => {
+    for list in [
+      "/accounts?",
+      "/members?",
+      "/committees?",
+      "/drafts/1/moves?",
+      "/drafts?status=open&",
+      "/notices?member_id=2&draft_id=1&",
+      "/posts?member_id=2&committee_id=1&",
+    ] {
+      for method in ["GET", "HEAD"] {
+        expect whip().call(method, "{list}limit=1&after=", "").status() == 200
+        expect whip().call(method, "{list}x=1", "").status() == 400
+      }
+    }
+
+    expect sign_in("Ann", ann).get("/drafts/1?x=1").status() == 403
+  })
+}
+
+test "a repeat under the same key is refused for its query, and isn't shown the first reply" {
+  with_small_chamber(() => {
+    path = "/drafts/{draft_of([release(ann)])}/fill"
+    client = whip().with_header("idempotency-key", "k")
+    for _ in 0..2 {
+      expect client.post("{path}?preview=true", `{"revision":1}`).text_at("field") == "preview"
+      expect client.post(path, `{"revision":1}`).int_at("revision") == 2
+    }
   })
 }
