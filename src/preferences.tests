@@ -1,6 +1,9 @@
+import tasks
 import server/scenarios
 import server/test_db
-import ./scenes { ann, bo, finance, health, prefer, sign_in, tax, whip, with_chamber }
+import ./scenes {
+  ann, bo, di, finance, health, prefer, sign_in, tax, whip, with_chamber, with_small_chamber,
+}
 
 with scenarios
 
@@ -37,5 +40,22 @@ test "setting preferences stores no idempotency key" {
     client = sign_in("Ann", ann).with_header("idempotency-key", "k")
     expect client.put("/members/{ann}/preferences", `{"committee_ids":[1]}`).status() == 204
     expect test_db.rows("select 1 from acted_once").size == 0
+  })
+}
+
+test "two lists that are sent at once for a member who has none are both accepted" {
+  other: List<Int> = each([finance, health], [health, finance])
+  with_small_chamber(() => {
+    (client, path) = (sign_in("Di", di), "/members/{di}/preferences")
+    statuses = simulate(
+      only: [],
+      () => tasks.all(
+        () => client.put(path, `{"committee_ids":[1,3]}`).status(),
+        () => prefer(di, other).status(),
+      ),
+    )
+    expect statuses == (204, 204)
+    saved = client.get(path).json_at("committee_ids")
+    expect saved == "[1,3]" or saved == "[{other[0]},{other[1]}]"
   })
 }

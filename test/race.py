@@ -1,11 +1,11 @@
 #!/usr/bin/env python3
-# Two copies of the server share a database, and publish many drafts at the same moment.
+# Two copies of the server share a database, and publish drafts or save preferences at the same moment.
 import os
 import sys
 from concurrent.futures import ThreadPoolExecutor
 
 sys.path.insert(0, os.path.join(os.path.dirname(os.path.abspath(__file__)), "lib"))
-from service import appoint, running
+from service import WHIP, appoint, running
 
 with running() as first, running(1) as second, ThreadPoolExecutor(12) as pool:
     def publish(numbered):
@@ -29,3 +29,14 @@ with running() as first, running(1) as second, ThreadPoolExecutor(12) as pool:
     # The drafts that lost have left no gaps in the ids.
     notices = first.ok("GET", f"/notices?member_id={members[0]}")["items"]
     assert [notice["id"] for notice in reversed(notices)] == [1 + 12 * n for n in range(15)], notices
+
+    # A member who has no preferences sends a list twice at once, and then while the office sends another.
+    path, own = f"/members/{members[0]}/preferences", committees[:2]
+    token = first.ok("POST", f"/accounts/{members[0]}/token")["token"]
+    for other, sender in [(own, token), (own[::-1], WHIP)] * 50:
+        first.ok("PUT", path, {"committee_ids": []})
+        calls = [pool.submit(first.call, "PUT", path, {"committee_ids": own}, token),
+                 pool.submit(second.call, "PUT", path, {"committee_ids": other}, sender)]
+        replies = [call.result() for call in calls]
+        assert replies == [(204, None)] * 2, replies
+        assert first.ok("GET", path)["committee_ids"] in (own, other)
