@@ -1,5 +1,6 @@
 // Tests of the whole service, which find its routes by themselves.
 import sql
+import tasks
 import server/access_test { Customer }
 import server/request_search
 import server/scenarios { Reply, TestClient, anonymous, fill_in_path, served_routes }
@@ -217,4 +218,36 @@ test "no route ignores a name in its query, and a request that has a bad one cha
     expect ignored == []
     expect rows_of(other_tables + draft_tables) == rows
   })
+}
+
+// Sends the route's working request twice, and returns each reply's status and code.
+fn send_twice(route: (Text, Text), has_key: Bool, is_at_once: Bool) -> List<(Int, Text?)> {
+  var outcomes = List<(Int, Text?)>()
+  with_chamber(() => {
+    _ = draft_of([appoint(di, health)])
+    (path, body) = working_request(route.0, route.1)
+    client = if has_key { whip().with_header("idempotency-key", "k") } else { whip() }
+    replies = if is_at_once {
+      simulate(only: [], () => tasks.map_index(2, _ => client.call(route.0, path, body)))
+    } else {
+      List.filled_by(2, _ => client.call(route.0, path, body))
+    }
+
+    outcomes = replies.map(reply => {
+      (reply.status(), if reply.contains(`"code"`) { reply.text_at("code") } else { none })
+    })
+  })
+
+  outcomes.sorted_by(outcome => outcome.0)
+}
+
+test "any write that's sent twice at once gets the answers that it would in turn" {
+  set_time_limit(5m)
+  var writes = List<(Text, Text)>()
+  with_chamber(() => writes = served_routes().filter(route => route.0 != "GET"))
+  (route, has_key) = (writes[each(0..writes.size)], each(false, true))
+
+  in_turn = send_twice(route, has_key, is_at_once: false)
+  expect in_turn[0].0 < 300
+  expect send_twice(route, has_key, is_at_once: true) == in_turn
 }
