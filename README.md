@@ -91,7 +91,8 @@ a member may.
   is done. A list takes `after`, `limit` and its filters above, and other routes take none. `/healthz`
   ignores its query.
 - **A write that's repeated** with the same `idempotency-key` header is done once. Setting preferences
-  and replacing a token ignore that header, and are done each time.
+  and replacing a token ignore that header, and are done each time. If several lists of preferences are sent
+  for a member at once, each is accepted, and one of them stands.
 - **The limits** are 2,000 members, 500 committees, 30 posts and 50 preferences for each member, 100
   open drafts, and 10,000 moves in each. With all of those reached, publishing takes about 5 seconds.
   If other writes keep getting in its way it takes two or three times that, and they wait for its last try.

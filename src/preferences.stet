@@ -35,10 +35,15 @@ fn set_preferences(user: User, edit tx: Tx, id: Int, new: Preferences) {
     fail error.bad_request("A committee is listed twice.", code: "repeated_committee")
   }
 
-  tx.execute("delete from {rows} where member_id = {member_id}")
-  _ = tx.insert_all(rows, List.filled_by(new.committee_ids.size, at => {
+  listed = List.filled_by(new.committee_ids.size, at => {
     Preference { member_id, committee_id: new.committee_ids[at], rank: at + 1 }
-  }))
+  })
+
+  // After the delete, a row can only conflict with a list that's saved at the same moment. With
+  // `on_conflict`, Postgres then has this transaction run again, since it's serializable, so no row
+  // is skipped. Without that, it may refuse the row as a duplicate.
+  tx.execute("delete from {rows} where member_id = {member_id}")
+  _ = tx.insert_all(rows, listed, on_conflict: "do nothing")
 }
 
 pub fn load_all(staff: Staff, edit tx: Tx) -> List<Preference> {

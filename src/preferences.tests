@@ -1,3 +1,4 @@
+import json
 import tasks
 import server/scenarios
 import server/test_db
@@ -57,5 +58,21 @@ test "two lists that are sent at once for a member who has none are both accepte
     expect statuses == (204, 204)
     saved = client.get(path).json_at("committee_ids")
     expect saved == "[1,3]" or saved == "[{other[0]},{other[1]}]"
+  })
+}
+
+type Choice = Int where 1 <= it <= 3
+type Wishes = List<Choice> where it.size <= 3
+
+fn without_repeats(wishes: Wishes) -> List<Int> { Set.of(wishes).map(id => Int(id)) }
+
+test "of any lists that are sent at once, one is saved whole" (before: Wishes, given: [Wishes; 3]) {
+  set_time_limit(5m)
+  with_chamber(() => {
+    expect prefer(di, without_repeats(before)).status() == 204
+    lists = given.map(wishes => without_repeats(wishes))
+    expect tasks.map(lists, list => prefer(di, list).status()) == [204, 204, 204]
+    saved = whip().get("/members/{di}/preferences").json_at("committee_ids")
+    expect lists.any(list => json.encode(list) == saved)
   })
 }
