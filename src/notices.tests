@@ -1,7 +1,8 @@
+import json
 import server/scenarios { TestClient }
 import ./scenes {
-  ann, appoint, bo, cy, di, draft_of, finance, health, posts_of, remove, send_publish, sign_in,
-  whip, with_chamber,
+  ann, appoint, bo, cy, di, draft_of, finance, health, new_committee, posts_of, remove,
+  send_publish, sign_in, whip, with_chamber, with_old_rows, with_small_chamber,
 }
 
 with scenarios
@@ -126,4 +127,62 @@ test "a retry under the same key gets the first reply, and sends nothing more" {
 
     expect whip().get("/notices").int_at("items.size") == 4
   })
+}
+
+// ## Renaming a committee
+
+fn rename(committee_id: Int, name: Str) {
+  body = json.object().put("name", name).finish()
+  expect whip().patch("/committees/{committee_id}", body).status() == 204
+}
+
+// Newest first.
+fn texts_of(member_id: Int) -> List<Text> {
+  reply = whip().get("/notices?member_id={member_id}")
+  List.filled_by(reply.int_at("items.size"), at => reply.text_at("items.{at}.text"))
+}
+
+test "a notice keeps the names that its committees and their parents had when it was sent" {
+  with_small_chamber(() => {
+    audit = new_committee("Audit", places: 1, parent_id: finance)
+    expect send_publish(draft_of([appoint(ann, audit)])).status() == 200
+    rename(finance, "Farming")
+    rename(audit, "Soil")
+    expect send_publish(draft_of([remove(ann, audit)])).status() == 200
+    expect texts_of(ann) == [
+      "You are no longer a member of Soil, a subcommittee of Farming.",
+      "You are now a member of Audit, a subcommittee of Finance.",
+      "You are now a member of Finance. You are now the chair of Finance.",
+    ]
+  })
+}
+
+test "a notice from before names were kept has the wording that it had at the upgrade" {
+  with_old_rows(
+    migrations: 25,
+    """
+      insert into account (name, role) values ('Ann', 'member');
+      insert into member values (2, 3);
+      insert into committee (name, parent_id, places, substitute_places)
+      values ('Finance', null, 1, 0), ('Audit', 1, 1, 0);
+      insert into draft (title, author_id) values ('First', 1), ('Second', 1);
+      with closed as (update draft set status = 'published')
+      insert into notice (draft_id, member_id, changes) values
+        (1, 2, '\{"gained":[\{"committee_id":1,"member_id":2,"kind":"member"},
+          \{"committee_id":1,"member_id":2,"kind":"chair"}],"lost":[]}'),
+        (2, 2, '\{"gained":[],
+          "lost":[\{"post":\{"committee_id":2,"member_id":2,"kind":"member"},"reason":"removed"}]}');
+      update committee set name = 'Farming' where id = 1
+      """,
+    () => {
+      told: List<Text> = [
+        "You are no longer a member of Audit, a subcommittee of Farming.",
+        "You are now a member of Farming. You are now the chair of Farming.",
+      ]
+      expect texts_of(ann) == told
+      rename(finance, "Fisheries")
+      rename(scenes.tax, "Nets")
+      expect texts_of(ann) == told
+    },
+  )
 }
