@@ -4,6 +4,7 @@ import json { Json }
 import sql { Row }
 import server/db { Page, Tx }
 import server/http
+import server/tables
 import server/verbs { Verbs }
 import ./access { Bearer, User, Whip }
 import ./accounts { Paging }
@@ -82,6 +83,9 @@ data Notice is Json {
 data Filter is http.Query { member_id: Int? = none, draft_id: Int? = none }
 
 fn list_notices(user: User, edit tx: Tx, filter: Filter, paging: Paging) -> Page<Notice> {
+  // A notice always reads the same, so it's made only from what was saved when it was sent.
+  claim never uses tables.Shared.rows except [access.visible_notices]
+
   var rows = access.visible_notices(user)
   if filter.member_id is some(id) { rows = rows.where("member_id = {id}") }
   if filter.draft_id is some(id) {
