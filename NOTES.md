@@ -29,6 +29,7 @@
 16. Publishing changes no limit but those that its releases give.
 17. Publishing changes just the limits that a review at that revision showed.
 18. A request with a name in its query that its route doesn't take changes nothing.
+19. Once a notice has been sent, it always reads the same.
 
 ## Other rules
 - Every member of the chamber gets a notice, which says so if their own posts haven't changed.
@@ -80,7 +81,7 @@
 - If several reasons for a lost post are true, the first of these is given: `removed`, `released`,
   `chair_replaced` or `made_member`, `left_committee`.
 - Notices are numbered without gaps, so a member can't count the publications that were rolled back.
-- A notice's `text` uses the committees' names as they are when it's read.
+- A notice from before names were kept has the wording that it had when the database was upgraded.
 - A query's names are looked at after the caller's token and the route's role, and before the ids in the
   path or the body. If several are wrong, the error names the first.
 - `/healthz` says that the process is serving, even while the database is down.

@@ -75,6 +75,7 @@ a member may.
   one, however many limits it changes. Setting a limit to what it already is changes no revision.
 - **A lost post's** `reason` is `removed` or `released`, or else it followed automatically:
   `left_committee` (it needed a place that ended), `chair_replaced`, or `made_member` (for a substitute).
+- **A notice's** `text` keeps the names that its committees and their parents had when it was sent.
 - **A problem's** `type` is `over_places`, `over_workload`, `missing_place`, `member_and_substitute`
   or `not_held`.
 - **Publishing is refused** with 409 and a `code` of `has_problems`, `no_changes`, `revised`,

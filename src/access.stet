@@ -173,6 +173,12 @@ pub fn visible_notices(user: User) -> sql.Rows<Notices> {
   Notices.rows().where("member_id = {user.id}").read_only()
 }
 
+pub type NoticeNames {}
+NoticeNames is tables.Shared { name = "notice_name" }
+
+pub fn notice_names() -> sql.Rows<NoticeNames> { NoticeNames.rows().read_only() }
+pub fn notice_names_to_keep(_: Whip) -> AllRows<NoticeNames> { NoticeNames.rows() }
+
 pub type Preferences {}
 Preferences is tables.Shared { name = "preference" }
 

@@ -235,5 +235,31 @@ pub Migrations is db.Schema {
           where move.draft_id = new.id and move.workload_limit <> member.workload_limit)
         """,
     ),
+
+    // The names that a publication's notices use. In the text of each notice, the longest names
+    // would take 100 MB a publication. Earlier notices keep the names that they have now.
+    db.step(
+      "create_notice_name",
+      """
+        create table notice_name (
+          draft_id bigint not null references draft,
+          committee_id bigint not null references committee,
+          name text not null,
+          parent_name text,
+          primary key (draft_id, committee_id));
+        insert into notice_name
+        select draft.id, committee.id, committee.name, parent.name
+        from draft, committee left join committee parent on parent.id = committee.parent_id
+        where draft.status = 'published'
+        """,
+    ),
+    db_rules.on_update(
+      "publication_keeps_names",
+      "draft",
+      """
+        new.status <> 'published'
+        or (select count(*) from notice_name where draft_id = new.id) = (select count(*) from committee)
+        """,
+    ),
   ]
 }

@@ -9,9 +9,10 @@ import ./scenes {
 
 with scenarios
 
-fn refusal_of_publishing(told: [Int]) -> Text {
+fn refusal_of_publishing(told: [Int], named: [Int] = [1, 2, 3]) -> Text {
   refusal_of("""
-    with closed as (update draft set status = 'published' where id = 1)
+    with closed as (update draft set status = 'published' where id = 1),
+      kept as (insert into notice_name select 1, id, name from committee where id = any({named}))
     insert into notice (draft_id, member_id, changes)
     select 1, id, '\{}' from member where id = any({told})
     """)
@@ -25,6 +26,14 @@ test "a draft is published along with a notice for each member, and neither come
     expect refusal_of("insert into notice (draft_id, member_id, changes) values (1, 2, '\{}')")
       .contains("notice_is_of_publication")
     expect refusal_of_publishing([2, 3, 4, 5]) == "accepted"
+  })
+}
+
+test "a draft is published only along with every committee's name" {
+  with_chamber(() => {
+    _ = new_draft()
+    expect refusal_of_publishing([2, 3, 4, 5], named: []).contains("publication_keeps_names")
+    expect refusal_of_publishing([2, 3, 4, 5], named: [1, 3]).contains("publication_keeps_names")
   })
 }
 
@@ -89,7 +98,8 @@ fn Way.statement(self, status: Status, by: Int?, told: [Int]) -> sql.Statement {
       select 3, id, '\{}' from member where id = any({told})
       """
     :updated => """
-      with changed as (update draft set status = {status}, overtaken_by = {by} where id = 3)
+      with changed as (update draft set status = {status}, overtaken_by = {by} where id = 3),
+        kept as (insert into notice_name select 3, id, name from committee where {status} = 'published')
       insert into notice (draft_id, member_id, changes)
       select 3, id, '\{}' from member where id = any({told})
       """

@@ -29,6 +29,7 @@ claim never uses access.editable_posts except [publishing.save]
 claim never uses access.editable_limits except [publishing.set_limits]
 claim never uses publishing.set_limits except [publishing.save]
 claim never uses access.notices_to_send except [notices.send_all]
+claim never uses access.notice_names_to_keep except [notices.send_all]
 claim never uses publishing.save except [publishing.publish]
 claim never uses notices.send_all except [publishing.publish]
 claim never uses drafts.close_as_published except [publishing.publish]

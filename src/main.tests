@@ -81,6 +81,7 @@ const other_tables: [Sql] = [
   "select committee::text from committee order by 1",
   "select post::text from post order by 1",
   "select notice::text from notice order by 1",
+  "select notice_name::text from notice_name order by 1",
   "select preference::text from preference order by 1",
 ]
 

@@ -10,7 +10,6 @@ import ./access { Bearer, User, Whip }
 import ./accounts { Paging }
 import ./chamber { Chamber, CommitteeId, MemberId, Post, WorkloadLimit }
 import ./plans { Plan }
-import ./posts
 import ./reshuffle { Changes, Loss }
 
 pub fn add_routes(edit router: http.Router<Bearer>) { router.query("GET /notices", list_notices) }
@@ -34,6 +33,15 @@ pub fn send_all(whip: Whip, edit tx: Tx, draft_id: Int, plan: Plan) {
   })
 
   _ = tx.insert_all(access.notices_to_send(whip), notices)
+  keep_names(whip, edit tx, draft_id)
+}
+
+fn keep_names(whip: Whip, edit tx: Tx, draft_id: Int) {
+  tx.execute("""
+    insert into {access.notice_names_to_keep(whip)} (draft_id, committee_id, name, parent_name)
+    select {draft_id}, committee.id, committee.name, parent.name from {access.committees()}
+    left join {access.committees()} parent on parent.id = committee.parent_id
+    """)
 }
 
 fn by_member(chamber: Chamber, changes: Changes) -> List<(MemberId, Changes)> {
@@ -65,6 +73,7 @@ spec fn are_own(own: Changes, id: MemberId, changes: Changes) -> Bool {
 
 data StoredNotice is Row {
   id: Int,
+  draft_id: Int,
   member_id: MemberId,
   sent_at: Moment,
   changes: json.AsText<Changes>,
@@ -84,7 +93,7 @@ data Filter is http.Query { member_id: Int? = none, draft_id: Int? = none }
 
 fn list_notices(user: User, edit tx: Tx, filter: Filter, paging: Paging) -> Page<Notice> {
   // A notice always reads the same, so it's made only from what was saved when it was sent.
-  claim never uses tables.Shared.rows except [access.visible_notices]
+  claim never uses tables.Shared.rows except [access.visible_notices, access.notice_names]
 
   var rows = access.visible_notices(user)
   if filter.member_id is some(id) { rows = rows.where("member_id = {id}") }
@@ -97,12 +106,12 @@ fn list_notices(user: User, edit tx: Tx, filter: Filter, paging: Paging) -> Page
   }
 
   page = tx.page<StoredNotice>(rows, "id desc", paging.page())
-  chamber = posts.load_chamber(edit tx)
+  names = load_names(edit tx, page.items)
   items = page.items.map(stored => Notice {
     id: stored.id,
     member_id: stored.member_id,
     sent_at: stored.sent_at,
-    text: describe(chamber, stored.changes.value),
+    text: describe(stored, names),
     gained: stored.changes.value.gained,
     lost: stored.changes.value.lost,
     workload_limit: stored.changes.value.new_limits.first()?.workload_limit,
@@ -111,9 +120,30 @@ fn list_notices(user: User, edit tx: Tx, filter: Filter, paging: Paging) -> Page
   Page { items, next: page.next }
 }
 
-fn describe(chamber: Chamber, changes: Changes) -> Text {
-  var sentences = changes.gained.map(post => "You are now {title_of(chamber, post)}.")
-    + changes.lost.map(loss => "You are no longer {title_of(chamber, loss.post)}.")
+// What a committee and its parent were called when a draft was published.
+data KeptName is Row { draft_id: Int, committee_id: CommitteeId, name: Text, parent_name: Text? }
+type Names = Map<(Int, CommitteeId), KeptName>
+
+// It has just the committees that these notices mention.
+fn load_names(edit tx: Tx, notices: [StoredNotice]) -> Names {
+  wanted = notices.flat_map(notice => {
+    changes = notice.changes.value
+    posts = changes.gained + changes.lost.map(loss => loss.post)
+    posts.map(post => (notice.draft_id, post.committee_id))
+  })
+
+  rows = tx.all<KeptName>("""
+    select * from {access.notice_names()} where (draft_id, committee_id) in (
+      select * from unnest({wanted.map(key => key.0)}::bigint[], {wanted.map(key => key.1)}::bigint[]))
+    """)
+  Map.of(rows, kept => ((kept.draft_id, kept.committee_id), kept))
+}
+
+// This also words the notices that have already been sent, and those must never change.
+fn describe(notice: StoredNotice, names: Names) -> Text {
+  changes = notice.changes.value
+  var sentences = changes.gained.map(post => "You are now {notice.title_of(post, names)}.")
+    + changes.lost.map(loss => "You are no longer {notice.title_of(loss.post, names)}.")
   if sentences.is_empty() { sentences.push("Your posts are unchanged.") }
   for limit in changes.new_limits {
     sentences.push("Your workload limit is now {limit.workload_limit}.")
@@ -122,12 +152,13 @@ fn describe(chamber: Chamber, changes: Changes) -> Text {
   sentences.join(" ")
 }
 
-fn title_of(chamber: Chamber, post: Post) -> Text {
-  committee = chamber.committee(post.committee_id)
-  name = if committee.parent_id is some(parent_id) {
-    "{committee.name}, a subcommittee of {chamber.committee(parent_id).name}"
+fn StoredNotice.title_of(self, post: Post, names: Names) -> Text {
+  kept = names.get((@draft_id, post.committee_id))
+    else panic("the database has each publication keep every committee's name")
+  name = if kept.parent_name is some(parent_name) {
+    "{kept.name}, a subcommittee of {parent_name}"
   } else {
-    copy committee.name
+    copy kept.name
   }
 
   match post.kind {

@@ -1,4 +1,5 @@
 import json
+import tasks
 import server/scenarios { TestClient }
 import ./scenes {
   ann, appoint, bo, cy, di, draft_of, finance, health, new_committee, posts_of, remove,
@@ -154,6 +155,27 @@ test "a notice keeps the names that its committees and their parents had when it
       "You are now a member of Audit, a subcommittee of Finance.",
       "You are now a member of Finance. You are now the chair of Finance.",
     ]
+  })
+}
+
+test "a committee that's renamed or entered during a publication comes before it or after it" {
+  with_chamber(() => {
+    draft = draft_of([appoint(bo, scenes.tax)])
+    (status, _, _) = simulate(
+      only: [],
+      () => tasks.all(
+        () => send_publish(draft).status(),
+        () => rename(finance, "Farming"),
+        () => new_committee("Audit", places: 1),
+      ),
+    )
+    expect status == 200
+    told = latest_text(bo)
+    expect told.trim_prefix("You are now a member of Tax, a subcommittee of ") is "Finance."
+      | "Farming."
+
+    rename(finance, "Fisheries")
+    expect latest_text(bo) == told
   })
 }
 
