@@ -261,5 +261,11 @@ pub Migrations is db.Schema {
         or (select count(*) from notice_name where draft_id = new.id) = (select count(*) from committee)
         """,
     ),
+
+    // Once a notice has been sent, it always reads the same.
+    db_rules.on_update("notice_is_final", "notice", "false"),
+    db_rules.on_delete("notice_is_kept", "notice", "false"),
+    db_rules.on_update("notice_name_is_final", "notice_name", "false"),
+    db_rules.on_delete("notice_name_is_kept", "notice_name", "false"),
   ]
 }

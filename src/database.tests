@@ -63,6 +63,16 @@ test "only a publication overtakes a draft, and neither of the two is ever reope
   })
 }
 
+test "a notice and the names that it uses are never changed or deleted" {
+  with_chamber(() => {
+    expect send_publish(draft_of([appoint(di, health)])).status() == 200
+    expect refusal_of("update notice set changes = '\{}'").contains("notice_is_final")
+    expect refusal_of("delete from notice where id = 1").contains("notice_is_kept")
+    expect refusal_of("update notice_name set name = 'Farming'").contains("notice_name_is_final")
+    expect refusal_of("delete from notice_name").contains("notice_name_is_kept")
+  })
+}
+
 test "a subcommittee never has one of its own" {
   with_chamber(() => {
     expect refusal_of("""
