@@ -93,6 +93,10 @@ with running() as server:
     assert len(notices) == 100 and all(len(notice["lost"]) == WORKLOAD for notice in notices)
     assert all(notice["workload_limit"] == limits[notice["member_id"]] for notice in notices)
 
+    for committee in parents[0], subcommittees[0]:
+        server.ok("PATCH", f"/committees/{committee}", {"name": "Renamed"})
+    assert timed("GET", "/notices")["items"] == notices
+
     # The office set the first few members' limits by hand, which may have been after the publication.
     saved, page = {}, {"next": ""}
     while "next" in page:
