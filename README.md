@@ -12,7 +12,9 @@ marked as overtaken.
     export ADMIN_TOKEN=$(openssl rand -hex 16)    # the first whip's token
     DATABASE_URL=postgres://localhost/reshuffle out/main
 
-It listens on `HOST` and `PORT`, or 127.0.0.1:8080. Several copies can share one database.
+It listens on `HOST` and `PORT`, or 127.0.0.1:8080. Several copies can share one database, as long as they're
+all the same version. **To upgrade, stop every older copy before starting a newer one.** An older copy can
+lose what it doesn't know about, such as a release's limit, with no warning.
 
 Here Ann chairs Finance until she's promoted, and Bo takes over. Her release sets her workload limit to 0,
 so that later fills leave her off committees:

@@ -225,7 +225,7 @@ pub Migrations is db.Schema {
         """,
     ),
 
-    // An older copy of the server, which may still be running, would publish only the posts.
+    // An older copy of the server, if one were left running by mistake, would publish only the posts.
     db_rules.on_update(
       "publication_sets_limits",
       "draft",
