@@ -1,9 +1,7 @@
 # Notes
 
 ## Open questions about the spec
-- **Should a release's limit bind the appointments in its own draft?** The ticket doesn't say. It does,
-  since rule 2 has to hold once both are published. So releasing someone with a limit of 0 while
-  appointing them is an `over_workload` problem, and a higher limit makes room for the appointment.
+None.
 
 ## What must always hold
 1. No committee has more members, substitutes or chairs than it has places for.
@@ -41,6 +39,8 @@
   open a rival that appoints them.
 - A new limit overtakes nothing, even if a release gave it. Each draft is judged by the limits when it's
   published, with those that its own releases give in their place.
+- A release's limit binds the appointments in its own draft. So releasing someone with a limit of 0 while
+  appointing them is an `over_workload` problem, and a higher limit makes room for the appointment.
 - Members see new committees and limits at once, even one that's entered to make room for a draft. They
   see a release's limit only once it's published.
 - Only the whip publishes. Staff prepare drafts and enter limits.
