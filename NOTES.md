@@ -56,6 +56,8 @@ None.
   left, give the release a `workload_limit` of 0. Members and committees are never deleted.
 - Staff can change a release's limit by hand once it's published, and the notice still says what was
   published.
+- Upgrading changes no revision. A version from before rule 17 didn't revise a draft when a limit changed,
+  so a review that such a version gave has to be repeated after the upgrade.
 - A draft releases a member at most once. To change the release's limit, withdraw it and add another.
 - A subcommittee has no subcommittees, and its parent never changes.
 - Anyone in the office may change or discard any draft that isn't published, whoever wrote it.

@@ -129,12 +129,16 @@ The rules:
   publication only succeeds if it also closes its draft, sends its notices and marks the drafts that it
   overtakes. No other route changes a post or sends a notice.
 - **Revisions.** Once a draft has been created, moves are only added or withdrawn while it's open, and
-  along with a new revision.
+  along with a new revision. A publication also revises the other drafts once, going by just the members
+  whose limits it changes. Finding the drafts that give those members a limit is only tested, and so is
+  revising them when a limit is changed by hand.
 - **Conflicts.** A publication overtakes an open draft exactly when it changes a post of a member or a
   committee that the draft touches, by a move or by a removal that follows from one. A draft that stays
-  open would still give and end the same posts, though its problems and `new_limits` may have changed.
+  open would still give and end the same posts, though its problems, `new_limits` and revision may have
+  changed.
 - **Notices.** One is made for each member, with all of their own changes, including a new limit, and
-  nobody else's. Its wording and fields, and who can read it, are only tested.
+  nobody else's. It's read from just the saved notices and the names kept with them. Its wording and
+  fields, that the right names are kept, and who can read it, are only tested.
 - **Suggestions.** The vacancies are just the places that a draft leaves open, each listed once, and
   come with the draft's revision.
   - A candidate listed the committee, doesn't hold the post, and has the places that it needs and room in
@@ -164,15 +168,20 @@ route or program sends it, and tests send it such writes directly.
   past what's published.
 - A subcommittee has none of its own, which the proof about automatic removals takes for granted.
   The proofs about fills need that too, and each fill checks it.
-- A draft begins open, and becomes published only with a notice for each member. A notice is only added
-  for a published draft, but another program could change or delete it afterward.
+- A draft begins open, and becomes published only with a notice for each member, and a name kept for each
+  committee. A notice is only added for a published draft. Neither it nor those names can be updated or
+  deleted.
 - Only a release has a workload limit, and a draft becomes published only if each member whom it releases
   with one then has that limit.
 - Only a published draft overtakes another, and a draft that's published or overtaken is never reopened.
 
 ### Only tested
 - **The SQL.** Generated drafts and changes to limits run on the server and on a plain model, and the
-  saved posts, the workload limits and the notices are compared after each.
+  saved posts, the workload limits, the revisions and the notices are compared after each.
+- **That publishing changes just the limits that a review at that revision showed,** after generated
+  histories of copies, limits and publications, and in races.
+- **That no route ignores a name in its query,** and that a request with a wrong one changes nothing.
+- **That a write that's sent twice at once** is answered as it would be in turn, on every route.
 - **That members can't see drafts.** Scenes run with and without a secret draft that's staged, copied,
   reviewed, filled, changed, discarded, refused or overtaken, and members have to get the same replies.
   Nothing checks how long a reply takes.

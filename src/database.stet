@@ -225,7 +225,8 @@ pub Migrations is db.Schema {
         """,
     ),
 
-    // An older copy of the server, if one were left running by mistake, would publish only the posts.
+    // An older copy of the server, if one were left running by mistake, would publish only the
+    // posts.
     db_rules.on_update(
       "publication_sets_limits",
       "draft",
@@ -236,8 +237,8 @@ pub Migrations is db.Schema {
         """,
     ),
 
-    // The names that a publication's notices use. In the text of each notice, the longest names
-    // would take 100 MB a publication. Earlier notices keep the names that they have now.
+    // The names that a publication's notices use. Saving each notice's text instead could take
+    // 100 MB a publication. Earlier notices keep the names that they have when this runs.
     db.step(
       "create_notice_name",
       """

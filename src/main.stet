@@ -36,9 +36,10 @@ claim never uses drafts.close_as_published except [publishing.publish]
 claim never uses drafts.close_as_overtaken except [publishing.mark_overtaken]
 claim never uses publishing.mark_overtaken except [publishing.publish]
 
-// Only these two and a publication write a member's limit. One that changes it has to call
-// `drafts.revise_for_limits`.
+// Apart from a publication, only these two write a member's limit. Drafts are revised for a limit
+// just where one can change, so a new way to change one has to be added to both lists.
 claim never uses access.editable_members except [members.add_member, members.change_member]
+claim never uses drafts.revise_for_limits except [publishing.publish, members.change_member]
 
 // A draft's moves change only in a transaction that has created it, or has found it open and given
 // it a new revision. So the revision that the whip names stands for one set of moves.
