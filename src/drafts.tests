@@ -1,5 +1,8 @@
 import server/scenarios
-import ./scenes { add_to_office, new_draft, new_member, sign_in, whip, with_rows, with_server }
+import ./scenes {
+  add_to_office, bo, draft_of, health, new_draft, new_member, release, remove, review_of,
+  send_publish, sign_in, whip, with_rows, with_server, with_small_chamber,
+}
 
 with scenarios
 
@@ -13,6 +16,24 @@ test "the office shares its drafts" {
 
     expect sue.delete("/drafts/{id}").status() == 204
     expect sam.get("/drafts/{id}").status() == 404
+  })
+}
+
+test "a draft that's published or overtaken is still listed with its moves, but isn't reviewed" {
+  with_small_chamber(() => {
+    (winner, rival) = (draft_of([remove(bo, health)]), draft_of([release(bo)]))
+    expect send_publish(winner).status() == 200
+    for (draft, code) in [(winner, "published"), (rival, "overtaken")] {
+      for reply in [review_of(draft), whip().get("/drafts/{draft}/suggestions")] {
+        expect reply.status() == 409 and reply.text_at("code") == code
+      }
+
+      expect whip().get("/drafts/{draft}/moves").int_at("items.size") == 1
+    }
+
+    listed = whip().get("/drafts?status=overtaken")
+    expect listed.int_at("items.size") == 1 and listed.int_at("items.0.id") == rival
+    expect listed.int_at("items.0.overtaken_by") == winner
   })
 }
 

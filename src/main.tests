@@ -1,4 +1,5 @@
 // Tests of the whole service, which find its routes by themselves.
+import json
 import sql
 import tasks
 import server/access_test { Customer }
@@ -7,7 +8,7 @@ import server/scenarios { Reply, TestClient, anonymous, fill_in_path, served_rou
 import server/test_db
 import ./scenes {
   add_to_office, ann, appoint, di, draft_of, finance, health, new_member, release, send_fill,
-  send_publish, sign_in, tax, whip, with_chamber, with_rows,
+  send_publish, sign_in, tax, whip, with_chamber, with_rows, with_small_chamber,
 }
 
 with scenarios
@@ -142,6 +143,21 @@ test "no request panics, or gets as far as breaking a rule in the database" (
 ) {
   set_time_limit(5m)
   request_search.run(with_finance, seed, set_up_office)
+}
+
+test "a name or a title has up to 200 characters, and isn't blank" {
+  with_small_chamber(() => {
+    for (name, status) in [("é".repeat(200), 201), ("é".repeat(201), 400), (" ", 400)] {
+      for (path, body) in [
+        ("/members", json.object().put("name", name).put("workload_limit", 3).finish()),
+        ("/committees", json.object().put("name", name).put("places", 1).finish()),
+        ("/drafts", json.object().put("title", name).finish()),
+        ("/accounts", json.object().put("name", name).put("role", "staff").finish()),
+      ] {
+        expect whip().post(path, body).status() == status
+      }
+    }
+  })
 }
 
 // It includes the library's tables.

@@ -3,7 +3,8 @@ import tasks
 import server/scenarios
 import server/test_db
 import ./scenes {
-  ann, bo, di, finance, health, prefer, sign_in, tax, whip, with_chamber, with_small_chamber,
+  ann, bo, di, finance, health, new_committee, prefer, sign_in, tax, whip, with_chamber,
+  with_small_chamber,
 }
 
 with scenarios
@@ -24,6 +25,18 @@ test "a member's preferences are replaced whole, and keep their order" {
     expect prefer(ann, []).status() == 204
     expect client.get(path).json_at("committee_ids") == "[]"
     expect whip().get("/members/{bo}/preferences").json_at("committee_ids") == "[2]"
+  })
+}
+
+test "a member lists up to 50 committees, and a longer list leaves theirs as it was" {
+  with_small_chamber(() => {
+    ids = (
+      List.filled_by(49, _ => new_committee("Another", places: 1)) + [finance, health]
+    ).reversed()
+    expect prefer(di, ids[..50]).status() == 204
+    expect prefer(di, ids).status() == 400
+    expect whip().get("/members/{di}/preferences").json_at("committee_ids")
+      == json.encode(ids[..50])
   })
 }
 

@@ -1,6 +1,7 @@
 import server/scenarios { anonymous }
 import ./scenes {
-  ann, draft_of, finance, release, revision_of, send_fill, sign_in, whip, with_small_chamber,
+  ann, draft_of, finance, release, revision_of, send_fill, send_publish, sign_in, whip,
+  with_small_chamber,
 }
 
 with scenarios
@@ -68,6 +69,14 @@ test "each list takes its own names, in a HEAD too, and a caller's role is looke
     }
 
     expect sign_in("Ann", ann).get("/drafts/1?x=1").status() == 403
+  })
+}
+
+test "the first wrong name is refused before the path's id or the body is looked at" {
+  with_small_chamber(() => {
+    reply = whip().post("/drafts/99/publish?b=1&a=1", "\{}")
+    expect reply.status() == 400 and reply.text_at("field") == "b"
+    expect send_publish(99).status() == 404
   })
 }
 

@@ -1,7 +1,7 @@
 import server/scenarios
 import ./scenes {
-  ann, appoint, di, draft_of, prefer, release, bo, cy, finance, health, new_draft, remove, stage,
-  whip, with_chamber,
+  ann, appoint, bo, cy, di, draft_of, finance, health, new_draft, prefer, release, remove,
+  review_of, stage, whip, with_chamber, with_small_chamber,
 }
 
 with scenarios
@@ -38,6 +38,24 @@ test "a review uses the limits as they are now" {
     _ = whip().patch("/members/{bo}", `{"workload_limit":1}`)
     expect whip().get("/drafts/{draft}/review").json_at("problems")
       == `[{"type":"over_workload","member_id":3,"workload":2,"workload_limit":1}]`
+  })
+}
+
+test "a review gives each problem's details, and lists them by type" {
+  with_small_chamber(() => {
+    draft = draft_of([
+      remove(di, finance),
+      appoint(bo, health, "substitute"),
+      appoint(cy, health, "chair"),
+      release(cy, limit: 0),
+    ])
+    expect review_of(draft).json_at("problems")
+      == `[{"type":"over_places","committee_id":3,"kind":"substitute","filled":1,"places":0},`
+        + `{"type":"over_workload","member_id":4,"workload":1,"workload_limit":0},`
+        + `{"type":"missing_place","post":{"committee_id":3,"member_id":4,"kind":"chair"},`
+        + `"needs":{"committee_id":3,"member_id":4,"kind":"member"}},`
+        + `{"type":"member_and_substitute","committee_id":3,"member_id":3,"kind":"substitute"},`
+        + `{"type":"not_held","committee_id":1,"member_id":5,"kind":"member"}]`
   })
 }
 

@@ -3,8 +3,8 @@ import json
 import tasks
 import server/scenarios
 import ./scenes {
-  ann, bo, copy_of, cy, di, draft_of, health, posts_of, release, remove, review_of, revision_of,
-  send_fill, send_publish, set_by_hand, whip, with_small_chamber, workload_limits,
+  ann, bo, copy_of, cy, di, draft_of, finance, health, posts_of, release, remove, review_of,
+  revision_of, send_fill, send_publish, set_by_hand, whip, with_small_chamber, workload_limits,
 }
 
 with scenarios
@@ -67,6 +67,30 @@ test "a draft that's overtaken or published keeps its revision" {
     expect send_publish(drafts[0]).json_at("overtaken") == "[{drafts[1]}]"
     expect set_by_hand(ann, 2).status() == 204
     expect drafts.map(draft => revision_of(draft)) == [1, 1]
+  })
+}
+
+test "a change that's refused for its limit renames nothing, and revises no draft" {
+  with_small_chamber(() => {
+    draft = draft_of([release(ann, limit: 0)])
+    expect whip().patch("/members/{ann}", `{"name":"Anne","workload_limit":1}`).status() == 409
+    expect whip().patch("/committees/{finance}", `{"name":"Farming","places":0}`).status() == 409
+
+    expect whip().get("/members").text_at("items.0.name") == "Ann"
+    expect whip().get("/committees").text_at("items.0.name") == "Finance"
+    expect revision_of(draft) == 1
+  })
+}
+
+test "putting a limit back revises a draft again, until its release is withdrawn" {
+  with_small_chamber(() => {
+    draft = draft_of([release(cy, limit: 1)])
+    for limit in [0, 3] { expect set_by_hand(cy, limit).status() == 204 }
+    expect revision_of(draft) == 3
+
+    move_id = whip().get("/drafts/{draft}/moves").int_at("items.0.id")
+    expect whip().delete("/drafts/{draft}/moves/{move_id}").int_at("revision") == 4
+    expect set_by_hand(cy, 2).status() == 204 and revision_of(draft) == 4
   })
 }
 
