@@ -2,7 +2,9 @@
 import sql
 import server/scenarios { Reply }
 import server/test_db
-import ./scenes { draft_of, finance, posts_of, refusal_of, send_publish, tax, whip, with_chamber }
+import ./scenes {
+  draft_of, finance, posts_of, refusal_of, items_of, send_publish, tax, whip, with_chamber,
+}
 
 with scenarios
 
@@ -172,14 +174,14 @@ fn saved_seats() -> List<Text> {
   rows.map(row => copy row[0] else panic("concat_ws is never null")).sorted()
 }
 
-// Each post is at `field` in an item of that list.
-fn seats_in(reply: Reply, list: Str, field: Str = "") -> List<Text> {
-  List
-    .filled_by(reply.int_at("{list}.size"), at => {
-      path = "{list}.{at}{field}"
-      "{reply.int_at("{path}.member_id")} {reply.int_at("{path}.committee_id")} {reply.text_at("{path}.kind")}"
-    })
-    .sorted()
+// Each post is the item itself, or is under `prefix` in it.
+fn seats_in(reply: Reply, list: Str, prefix: Str = "") -> List<Text> {
+  seats = items_of(reply, list).map(item => {
+    (who, committee) = (item.int_at("{prefix}member_id"), item.int_at("{prefix}committee_id"))
+    "{who} {committee} {item.text_at("{prefix}kind")}"
+  })
+
+  seats.sorted()
 }
 
 fn check_notices(draft: Int, before: [Seat], after: [Seat], was: Limits, now: Limits) {
@@ -187,7 +189,7 @@ fn check_notices(draft: Int, before: [Seat], after: [Seat], was: Limits, now: Li
     reply = whip().get("/notices?draft_id={draft}&member_id={who}")
     expect seats_in(reply, "items.0.gained")
       == names_of(after.filter(seat => seat.who == who and not before.has(seat)))
-    expect seats_in(reply, "items.0.lost", ".post")
+    expect seats_in(reply, "items.0.lost", "post.")
       == names_of(before.filter(seat => seat.who == who and not after.has(seat)))
 
     limit = workloads_in(now)[who - 2]

@@ -2,15 +2,11 @@ import json
 import tasks
 import server/scenarios { TestClient }
 import ./scenes {
-  ann, appoint, bo, cy, di, draft_of, finance, health, new_committee, posts_of, remove,
-  send_publish, sign_in, whip, with_chamber, with_old_rows, with_small_chamber,
+  ann, appoint, bo, cy, di, draft_of, finance, health, items_of, new_committee, notices_of,
+  posts_of, remove, send_publish, sign_in, whip, with_chamber, with_old_rows, with_small_chamber,
 }
 
 with scenarios
-
-fn latest_text(member_id: Int) -> Text {
-  whip().get("/notices?member_id={member_id}").text_at("items.0.text")
-}
 
 test "each member is told of their own changes" {
   with_chamber(() => {
@@ -21,13 +17,13 @@ test "each member is told of their own changes" {
     ])
     expect send_publish(draft).status() == 200
 
-    expect latest_text(ann)
-      == "You are no longer the chair of Finance. "
-        + "You are no longer a member of Finance. "
-        + "You are no longer a member of Tax, a subcommittee of Finance."
-    expect latest_text(bo) == "You are now the chair of Finance."
-    expect latest_text(cy) == "Your posts are unchanged."
-    expect latest_text(di) == "You are now a substitute on Health."
+    left = "You are no longer the chair of Finance. "
+      + "You are no longer a member of Finance. "
+      + "You are no longer a member of Tax, a subcommittee of Finance."
+    expect notices_of(ann) == [(left, none)]
+    expect notices_of(bo) == [("You are now the chair of Finance.", none)]
+    expect notices_of(cy) == [("Your posts are unchanged.", none)]
+    expect notices_of(di) == [("You are now a substitute on Health.", none)]
 
     expect send_publish(draft_of([appoint(di, health)])).status() == 200
     expect whip().get("/notices?member_id={di}").text_at("items.0.lost.0.reason") == "made_member"
@@ -53,10 +49,7 @@ test "a member sees only their own notices, and nothing of the draft" {
 // Follows `next` to the end, and returns each notice's id and member.
 fn read_pages(client: TestClient, query: Str, after: Str = "") -> List<(Int, Int)> {
   page = client.get("/notices?{query}&after={after}")
-  found = List.filled_by(page.int_at("items.size"), at => {
-    (page.int_at("items.{at}.id"), page.int_at("items.{at}.member_id"))
-  })
-
+  found = items_of(page).map(notice => (notice.int_at("id"), notice.int_at("member_id")))
   if not page.contains(`"next"`) { return found }
   found + read_pages(client, query, page.text_at("next"))
 }
@@ -137,12 +130,6 @@ fn rename(committee_id: Int, name: Str) {
   expect whip().patch("/committees/{committee_id}", body).status() == 204
 }
 
-// Newest first.
-fn texts_of(member_id: Int) -> List<Text> {
-  reply = whip().get("/notices?member_id={member_id}")
-  List.filled_by(reply.int_at("items.size"), at => reply.text_at("items.{at}.text"))
-}
-
 test "a notice keeps the names that its committees and their parents had when it was sent" {
   with_small_chamber(() => {
     audit = new_committee("Audit", places: 1, parent_id: finance)
@@ -150,10 +137,10 @@ test "a notice keeps the names that its committees and their parents had when it
     rename(finance, "Farming")
     rename(audit, "Soil")
     expect send_publish(draft_of([remove(ann, audit)])).status() == 200
-    expect texts_of(ann) == [
-      "You are no longer a member of Soil, a subcommittee of Farming.",
-      "You are now a member of Audit, a subcommittee of Finance.",
-      "You are now a member of Finance. You are now the chair of Finance.",
+    expect notices_of(ann) == [
+      ("You are no longer a member of Soil, a subcommittee of Farming.", none),
+      ("You are now a member of Audit, a subcommittee of Finance.", none),
+      ("You are now a member of Finance. You are now the chair of Finance.", none),
     ]
   })
 }
@@ -170,12 +157,12 @@ test "a committee that's renamed or entered during a publication comes before it
       ),
     )
     expect status == 200
-    told = latest_text(bo)
+    [(told, _)] = notices_of(bo) else panic("one draft has been published")
     expect told.trim_prefix("You are now a member of Tax, a subcommittee of ") is "Finance."
       | "Farming."
 
     rename(finance, "Fisheries")
-    expect latest_text(bo) == told
+    expect notices_of(bo) == [(told, none)]
   })
 }
 
@@ -197,14 +184,14 @@ test "a notice from before names were kept has the wording that it had at the up
       update committee set name = 'Farming' where id = 1
       """,
     () => {
-      told: List<Text> = [
-        "You are no longer a member of Audit, a subcommittee of Farming.",
-        "You are now a member of Farming. You are now the chair of Farming.",
+      told: List<(Text, Int?)> = [
+        ("You are no longer a member of Audit, a subcommittee of Farming.", none),
+        ("You are now a member of Farming. You are now the chair of Farming.", none),
       ]
-      expect texts_of(ann) == told
+      expect notices_of(ann) == told
       rename(finance, "Fisheries")
       rename(scenes.tax, "Nets")
-      expect texts_of(ann) == told
+      expect notices_of(ann) == told
     },
   )
 }

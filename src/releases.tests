@@ -3,9 +3,9 @@ import tasks
 import server/scenarios { Reply }
 import server/test_db
 import ./scenes {
-  ann, appoint, bo, copy_of, cy, draft_of, finance, health, new_draft, posts_of, release, remove,
-  review_of, revision_of, send_fill, send_publish, set_by_hand, stage, whip, workload_limits,
-  with_old_rows, with_rows,
+  ann, appoint, bo, copy_of, cy, draft_of, finance, health, new_draft, notices_of, posts_of,
+  release, remove, review_of, revision_of, send_fill, send_publish, set_by_hand, stage, whip,
+  with_old_rows, with_rows, workload_limits,
 }
 
 with scenarios
@@ -201,24 +201,14 @@ test "a higher limit makes room for the same draft's appointments, and a fill ke
 
 // ## Notices
 
-// The text of each of the member's notices, newest first, and its limit if it has that field.
-fn told(member_id: Int) -> List<(Text, Int?)> {
-  reply = whip().get("/notices?member_id={member_id}")
-  List.filled_by(reply.int_at("items.size"), at => {
-    has_limit = reply.json_at("items.{at}").contains(`"workload_limit"`)
-    limit: Int? = if has_limit { reply.int_at("items.{at}.workload_limit") } else { none }
-    (reply.text_at("items.{at}.text"), limit)
-  })
-}
-
 const off_finance: Str =
   "You are no longer the chair of Finance. You are no longer a member of Finance."
 
 test "a member is told of their new limit, and nobody else is" {
   with_three(() => {
     expect send_publish(draft_of([release(ann, limit: 0)])).status() == 200
-    expect told(ann) == [("{off_finance} Your workload limit is now 0.", 0)]
-    expect told(bo) == [("Your posts are unchanged.", none)]
+    expect notices_of(ann) == [("{off_finance} Your workload limit is now 0.", 0)]
+    expect notices_of(bo) == [("Your posts are unchanged.", none)]
   })
 }
 
@@ -226,8 +216,8 @@ test "a notice doesn't mention a limit that stays as it was" {
   limit: Int? = each(3, none)
   with_three(() => {
     expect send_publish(draft_of([release(ann, limit), release(cy, limit: 1)])).status() == 200
-    expect told(ann) == [(off_finance, none)]
-    expect told(cy) == [("Your posts are unchanged. Your workload limit is now 1.", 1)]
+    expect notices_of(ann) == [(off_finance, none)]
+    expect notices_of(cy) == [("Your posts are unchanged. Your workload limit is now 1.", 1)]
   })
 }
 
@@ -236,7 +226,7 @@ test "a notice keeps the limit that was published, whatever it becomes" {
     drafts = [draft_of([release(cy, limit: 0)]), draft_of([release(cy, limit: 2)])]
     for at, draft in drafts { expect send_publish(draft, revision: at + 1).status() == 200 }
     expect set_by_hand(cy, 5).status() == 204
-    expect told(cy) == [
+    expect notices_of(cy) == [
       ("Your posts are unchanged. Your workload limit is now 2.", 2),
       ("Your posts are unchanged. Your workload limit is now 0.", 0),
     ]
@@ -261,7 +251,7 @@ test "a notice and a release from before there were such limits are as they were
       expect moves_of(2) == `[{"id":1,"action":"release","member_id":2}]`
       expect send_publish(2, revision: 0).status() == 200
       expect workload_limits() == [3]
-      expect told(ann) == [
+      expect notices_of(ann) == [
         ("You are no longer a member of Finance.", none),
         ("You are now a member of Finance.", none),
       ]
@@ -297,7 +287,7 @@ fn check_whole(publish: fn(Int) -> Reply) {
     again = send_publish(draft)
     expect again.status() == 200 and state == untouched or again.text_at("code") == "published"
     expect saved_state() == promoted
-    expect told(ann).map(notice => notice.1) == [0]
+    expect notices_of(ann).map(notice => notice.1) == [0]
   })
 }
 
@@ -353,7 +343,7 @@ test "when several drafts set a limit at once, the member's latest notice has th
     is_changed = replies[2].status() == 200
     expect is_changed or replies[2].text_at("code") == "no_changes"
 
-    limits = told(cy).filter_map(notice => notice.1)
+    limits = notices_of(cy).filter_map(notice => notice.1)
     expect limits.sorted() == [0, 2, 3].first_items(if is_changed { 3 } else { 2 })
     expect limits.last() != 3 and workload_limits() == [3, 3, limits[0]]
 

@@ -3,8 +3,9 @@ import json
 import tasks
 import server/scenarios
 import ./scenes {
-  ann, bo, copy_of, cy, di, draft_of, finance, health, posts_of, release, remove, review_of,
-  revision_of, send_fill, send_publish, set_by_hand, whip, with_small_chamber, workload_limits,
+  ann, bo, copy_of, cy, di, draft_of, finance, health, items_of, posts_of, release, remove,
+  review_of, revision_of, send_fill, send_publish, set_by_hand, whip, with_small_chamber,
+  workload_limits,
 }
 
 with scenarios
@@ -146,9 +147,8 @@ data Shown { draft: Int, revision: Int, new_limits: Text }
 
 // Returns what the review of each open draft shows now.
 fn review_all() -> List<Shown> {
-  open = whip().get("/drafts?status=open")
-  List.filled_by(open.int_at("items.size"), at => {
-    draft = open.int_at("items.{at}.id")
+  items_of(whip().get("/drafts?status=open")).map(listed => {
+    draft = listed.int_at("id")
     review = review_of(draft)
     Shown { draft, revision: review.int_at("revision"), new_limits: review.json_at("new_limits") }
   })

@@ -98,18 +98,31 @@ pub fn new_committee(name: Str, places: Int, parent_id: Int? = none) -> Int {
   whip().post("/committees", body.put("substitute_places", 1).finish()).int_at("id")
 }
 
+// Each item of a list in the reply, as a reply of its own, so that it's read in the same way.
+pub fn items_of(reply: Reply, list: Str = "items") -> List<Reply> {
+  List.filled_by(reply.int_at("{list}.size"), at => {
+    Reply { end: reply.end, body: reply.json_at("{list}.{at}") }
+  })
+}
+
 // A member's published posts, each as in "chair of 1".
 pub fn posts_of(member_id: Int) -> List<Text> {
-  reply = whip().get("/posts?member_id={member_id}")
-  List.filled_by(reply.int_at("items.size"), at => {
-    "{reply.text_at("items.{at}.kind")} of {reply.int_at("items.{at}.committee_id")}"
+  items_of(whip().get("/posts?member_id={member_id}"))
+    .map(post => "{post.text_at("kind")} of {post.int_at("committee_id")}")
+}
+
+// The text of each of a member's notices, newest first, and its limit if it has that field.
+pub fn notices_of(member_id: Int) -> List<(Text, Int?)> {
+  items_of(whip().get("/notices?member_id={member_id}")).map(notice => {
+    has_limit = notice.contains(`"workload_limit"`)
+    limit: Int? = if has_limit { notice.int_at("workload_limit") } else { none }
+    (notice.text_at("text"), limit)
   })
 }
 
 // Every member's workload limit, in the order that they were entered.
 pub fn workload_limits() -> List<Int> {
-  reply = whip().get("/members")
-  List.filled_by(reply.int_at("items.size"), at => reply.int_at("items.{at}.workload_limit"))
+  items_of(whip().get("/members")).map(member => member.int_at("workload_limit"))
 }
 
 pub fn set_by_hand(member_id: Int, limit: Int) -> Reply {
