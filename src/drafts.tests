@@ -1,6 +1,6 @@
 import server/scenarios
 import ./scenes {
-  add_to_office, bo, draft_of, health, new_draft, new_member, release, remove, review_of,
+  add_to_office, bo, draft_of, health, moves_of, new_draft, new_member, release, remove, review_of,
   send_publish, sign_in, whip, with_rows, with_server, with_small_chamber,
 }
 
@@ -28,7 +28,7 @@ test "a draft that's published or overtaken is still listed with its moves, but 
         expect reply.status() == 409 and reply.text_at("code") == code
       }
 
-      expect whip().get("/drafts/{draft}/moves").int_at("items.size") == 1
+      expect moves_of(draft).int_at("items.size") == 1
     }
 
     listed = whip().get("/drafts?status=overtaken")

@@ -1,8 +1,9 @@
 import tasks
 import server/scenarios { Reply }
 import ./scenes {
-  add_to_office, ann, appoint, bo, cy, di, draft_of, finance, health, new_draft, release, remove,
-  send_fill, send_publish, sign_in, stage, tax, whip, with_rows,
+  add_to_office, ann, appoint, bo, cy, di, draft_of, finance, health, moves_of, new_draft, posts_of,
+  release, remove, review_of, revision_of, send_fill, send_publish, set_by_hand, sign_in, stage,
+  status_of, tax, whip, with_rows,
 }
 
 with scenarios
@@ -42,12 +43,7 @@ fn expect_fill(reply: Reply, revision: Int, appointed: [Text], unfilled: [Text] 
 }
 
 // The draft's revision, and how many moves it has.
-fn state_of(draft: Int) -> (Int, Int) {
-  (
-    whip().get("/drafts/{draft}").int_at("revision"),
-    whip().get("/drafts/{draft}/moves").int_at("items.size"),
-  )
-}
+fn state_of(draft: Int) -> (Int, Int) { (revision_of(draft), moves_of(draft).int_at("items.size")) }
 
 fn successors() -> List<Text> {
   [
@@ -62,7 +58,7 @@ test "a fill finishes a promotion, and a second finds nothing to do" {
   with_promotion(draft => {
     expect_fill(send_fill(draft), revision: 2, successors())
     expect state_of(draft) == (2, 5)
-    expect whip().get("/drafts/{draft}/review").json_at("problems") == "[]"
+    expect review_of(draft).json_at("problems") == "[]"
 
     expect_fill(send_fill(draft, revision: 2), revision: 2, [])
     expect state_of(draft) == (2, 5)
@@ -84,7 +80,7 @@ test "those who are passed over get nothing, and keep what they have" {
       given(di, tax, "member", none),
     ])
     expect send_publish(draft, revision: 2).status() == 200
-    expect scenes.posts_of(cy) == ["substitute of {finance}"]
+    expect posts_of(cy) == ["substitute of {finance}"]
   })
 }
 
@@ -105,7 +101,7 @@ test "the scope `all` fills every place and chair" {
 
 test "a substitute at their limit still moves up, and what nobody can take is listed" {
   with_promotion(draft => {
-    for id in [bo, cy] { _ = whip().patch("/members/{id}", `{"workload_limit":1}`) }
+    for id in [bo, cy] { _ = set_by_hand(id, 1) }
     expect_fill(
       send_fill(draft),
       revision: 2,
@@ -199,7 +195,7 @@ test "an empty draft can be filled, and the added moves withdrawn" {
       [left_open(tax, "chair", 1), left_open(health, "member", 1)],
     )
 
-    listed = whip().get("/drafts/{draft}/moves")
+    listed = moves_of(draft)
     expect listed.json_at("items.1")
       == `{"id":3,"action":"appoint","member_id":6,"committee_id":3,"kind":"chair"}`
     expect whip().delete("/drafts/{draft}/moves/3").status() == 200
@@ -251,19 +247,19 @@ test "a fill during a publication is never lost or published unseen" {
       () => tasks.all(() => send_fill(draft).status(), () => send_publish(draft).status()),
     )
     expect (filled, published, state_of(draft)) is (200, 409, (2, 5)) | (409, 200, (1, 1))
-    expect scenes.posts_of(di).is_empty()
+    expect posts_of(di).is_empty()
   })
 }
 
 // Only the fill's appointment of Di brings the two into conflict.
 test "a rival's publication overtakes a fill that it missed by a moment, or is seen by it" {
   with_promotion(draft => {
-    _ = whip().patch("/members/{di}", `{"workload_limit":1}`)
+    _ = set_by_hand(di, 1)
     rival = draft_of([appoint(di, health)])
     (filled, published) =
       simulate(only: [], () => tasks.all(() => send_fill(draft), () => send_publish(rival)))
     expect (filled.int_at("appointed.3.member_id"), published.int_at("overtaken.size"))
-      == if whip().get("/drafts/{draft}").text_at("status") == "open" { (ed, 0) } else { (di, 1) }
+      == if status_of(draft) == "open" { (ed, 0) } else { (di, 1) }
   })
 }
 

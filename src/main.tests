@@ -4,11 +4,11 @@ import sql
 import tasks
 import server/access_test { Customer }
 import server/request_search
-import server/scenarios { Reply, TestClient, anonymous, fill_in_path, served_routes }
+import server/scenarios { TestClient, anonymous, fill_in_path, served_routes }
 import server/test_db
 import ./scenes {
-  add_to_office, ann, appoint, di, draft_of, finance, health, new_member, release, send_fill,
-  send_publish, sign_in, tax, whip, with_chamber, with_rows, with_small_chamber,
+  add_to_office, ann, appoint, di, draft_of, finance, health, moves_of, new_member, release,
+  send_fill, send_publish, sign_in, tax, whip, with_chamber, with_rows, with_small_chamber,
 }
 
 with scenarios
@@ -36,7 +36,7 @@ fn set_up_member(name: Str) -> Customer {
   }
 
   draft = draft_of([release(id), appoint(id, finance, "chair")])
-  move_id = whip().get("/drafts/{draft}/moves").int_at("items.0.id")
+  move_id = moves_of(draft).int_at("items.0.id")
   _ = whip().delete("/drafts/{draft}/moves/{move_id}")
   _ = send_fill(draft, revision: 2)
 
@@ -93,20 +93,35 @@ const draft_tables: [Sql] = [
 
 fn rows_of(tables: [Sql]) -> List<List<List<Text?>>> { tables.map(query => test_db.rows(query)) }
 
-// Each of these works only once, so the access test can't run its queries around it.
-type Write = add_move | withdraw_move | fill | publish
-
-fn Write.send(self, client: TestClient, draft: Int) -> Reply {
-  match self {
-    :add_move => client.post("/drafts/{draft}/moves", "\{\"moves\":[{release(ann)}]}")
-    :withdraw_move => client.delete("/drafts/{draft}/moves/1")
-    :fill => client.post("/drafts/{draft}/fill", `{"revision":1,"scope":"all"}`)
-    :publish => client.post("/drafts/{draft}/publish", `{"revision":1}`)
-  }
+// Returns a path and a body that work for the whip in `with_chamber`, once there's a draft that
+// appoints Di to Health.
+fn working_request(method: Str, pattern: Str) -> (Text, Text) {
+  is_about_ann = pattern.starts_with("/members") or pattern.starts_with("/accounts")
+  path = fill_in_path(pattern, [if is_about_ann { "{ann}" } else { "1" }])[0]
+  (path, body_for("{method} {pattern}"))
 }
 
+table body_for(route: Str) -> Text {
+  "POST /accounts"                        => `{"name":"Sam","role":"staff"}`
+  "POST /members" or "PATCH /members/:id" => `{"name":"Ed","workload_limit":4}`
+  "POST /committees" or "PATCH /committees/:id" => `{"name":"Farming","places":3}`
+  "PUT /members/:id/preferences"          => `{"committee_ids":[1,3]}`
+  "POST /drafts"                          => `{"title":"Again","copy_of":1}`
+  "POST /drafts/:id/moves"                => `{"moves":[{"action":"release","member_id":2}]}`
+  "POST /drafts/:id/fill"                 => `{"revision":1,"scope":"all"}`
+  "POST /drafts/:id/publish"              => `{"revision":1}`
+  else                                    => ""
+}
+
+// Each of these routes works only once, so the access test can't run its queries around it.
 test "a write to a draft changes no row for those who are refused, and only its own for staff" {
-  write = each(Write.all)
+  (method, pattern) = each(
+    ("POST", "/drafts/:id/moves"),
+    ("DELETE", "/drafts/:id/moves/:move_id"),
+    ("POST", "/drafts/:id/fill"),
+    ("POST", "/drafts/:id/publish"),
+  )
+  is_publication = pattern.ends_with("/publish")
   with_chamber(() => {
     (clerk, leaver) = (add_to_office("Clerk", "staff"), add_to_office("Leaver", "whip"))
     expect whip().delete("/accounts/7/token").status() == 204
@@ -116,21 +131,23 @@ test "a write to a draft changes no row for those who are refused, and only its 
       (anonymous(), 401),
       (leaver, 401),
     ]
-    if write is :publish { refused.push((clerk, 403)) }
+    if is_publication { refused.push((clerk, 403)) }
 
-    draft = draft_of([appoint(di, health)])
+    _ = draft_of([appoint(di, health)])
+    (path, body) = working_request(method, pattern)
     (others, drafts) = (rows_of(other_tables), rows_of(draft_tables))
     for (client, status) in refused {
-      reply = write.send(client, draft)
+      reply = client.call(method, path, body)
       expect reply.status() == status and not reply.contains("secret")
-      expect reply.body == write.send(client, 99).body
+      expect reply.body == client.call(method, path.replace("/drafts/1", "/drafts/99"), body).body
       expect rows_of(other_tables) == others and rows_of(draft_tables) == drafts
     }
 
     // The same request works for someone who may send it.
-    expect write.send(if write is :publish { whip() } else { clerk }, draft).status() == 200
+    sender = if is_publication { whip() } else { clerk }
+    expect sender.call(method, path, body).status() == 200
     expect rows_of(draft_tables) != drafts
-    expect (rows_of(other_tables) == others) == (write is not :publish)
+    expect (rows_of(other_tables) != others) == is_publication
   })
 }
 
@@ -186,26 +203,6 @@ test "a member who keeps writing takes up no more rows than they did at first" {
     for round in 1..=3 { send_every_write(client, round) }
     expect rows_in_each_table() == at_first
   })
-}
-
-// Returns a path and a body that work for the whip in `with_chamber`, once there's a draft that
-// appoints Di to Health.
-fn working_request(method: Str, pattern: Str) -> (Text, Text) {
-  is_about_ann = pattern.starts_with("/members") or pattern.starts_with("/accounts")
-  path = fill_in_path(pattern, [if is_about_ann { "{ann}" } else { "1" }])[0]
-  (path, body_for("{method} {pattern}"))
-}
-
-table body_for(route: Str) -> Text {
-  "POST /accounts"                        => `{"name":"Sam","role":"staff"}`
-  "POST /members" or "PATCH /members/:id" => `{"name":"Ed","workload_limit":4}`
-  "POST /committees" or "PATCH /committees/:id" => `{"name":"Farming","places":3}`
-  "PUT /members/:id/preferences"          => `{"committee_ids":[1,3]}`
-  "POST /drafts"                          => `{"title":"Again","copy_of":1}`
-  "POST /drafts/:id/moves"                => `{"moves":[{"action":"release","member_id":2}]}`
-  "POST /drafts/:id/fill"                 => `{"revision":1,"scope":"all"}`
-  "POST /drafts/:id/publish"              => `{"revision":1}`
-  else                                    => ""
 }
 
 // Every name that some route takes, and a few that none does.

@@ -3,7 +3,8 @@ import sql
 import server/scenarios { Reply }
 import server/test_db
 import ./scenes {
-  draft_of, finance, posts_of, refusal_of, items_of, send_publish, tax, whip, with_chamber,
+  draft_of, finance, items_of, posts_of, refusal_of, revision_of, send_publish, set_by_hand, tax,
+  whip, with_chamber, workload_limits,
 }
 
 with scenarios
@@ -160,7 +161,7 @@ fn Setting.send(self) -> Reply {
   match @limit {
     :places(id) => whip().patch("/committees/{id}", "\{\"places\":{@amount}}")
     :substitute_places(id) => whip().patch("/committees/{id}", "\{\"substitute_places\":{@amount}}")
-    :workload(id) => whip().patch("/members/{id}", "\{\"workload_limit\":{@amount}}")
+    :workload(id) => set_by_hand(id, @amount)
   }
 }
 
@@ -242,8 +243,8 @@ test "competing drafts are published, refused and overtaken as in a plain model"
       }
 
       expect saved_seats() == names_of(seats)
-      expect scenes.workload_limits() == workloads_in(limits)
-      expect ids.map(id => scenes.revision_of(id)) == revisions
+      expect workload_limits() == workloads_in(limits)
+      expect ids.map(id => revision_of(id)) == revisions
     }
 
     for who in 2..=5 {

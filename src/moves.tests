@@ -1,7 +1,8 @@
 import tasks
 import server/scenarios
 import ./scenes {
-  appoint, new_committee, new_draft, new_member, release, remove, stage, whip, with_server,
+  appoint, moves_of, new_committee, new_draft, new_member, release, remove, revision_of, stage,
+  whip, with_server,
 }
 
 with scenarios
@@ -11,14 +12,14 @@ test "moves are staged, listed and withdrawn" {
     (ann, finance, draft) = (new_member("Ann"), new_committee("Finance", places: 0), new_draft())
     expect stage(draft, [appoint(ann, finance, "chair"), release(ann)]).int_at("revision") == 1
 
-    listed = whip().get("/drafts/{draft}/moves")
+    listed = moves_of(draft)
     expect listed.json_at("items.0")
       == `{"id":1,"action":"appoint","member_id":2,"committee_id":1,"kind":"chair"}`
     expect listed.json_at("items.1") == `{"id":2,"action":"release","member_id":2}`
 
     expect whip().delete("/drafts/{new_draft()}/moves/1").status() == 404
     expect whip().delete("/drafts/{draft}/moves/1").int_at("revision") == 2
-    expect whip().get("/drafts/{draft}/moves").int_at("items.size") == 1
+    expect moves_of(draft).int_at("items.size") == 1
     expect whip().delete("/drafts/{draft}").status() == 204
   })
 }
@@ -36,8 +37,8 @@ test "a batch with one bad move adds nothing" {
     }
 
     expect stage(draft, []).status() == 400
-    expect whip().get("/drafts/{draft}/moves").int_at("items.size") == 2
-    expect whip().get("/drafts/{draft}").int_at("revision") == 1
+    expect moves_of(draft).int_at("items.size") == 2
+    expect revision_of(draft) == 1
   })
 }
 

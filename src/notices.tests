@@ -3,7 +3,8 @@ import tasks
 import server/scenarios { TestClient }
 import ./scenes {
   ann, appoint, bo, cy, di, draft_of, finance, health, items_of, new_committee, notices_of,
-  posts_of, remove, send_publish, sign_in, whip, with_chamber, with_old_rows, with_small_chamber,
+  posts_of, remove, send_publish, sign_in, status_of, tax, whip, with_chamber, with_old_rows,
+  with_small_chamber,
 }
 
 with scenarios
@@ -100,11 +101,10 @@ test "whatever fails, a draft is published whole and once, or not at all" {
       (draft_of([appoint(di, health), remove(cy, health)]), draft_of([appoint(bo, health)]))
     _ = simulate(() => send_publish(draft))
 
-    is_done = whip().get("/drafts/{draft}").text_at("status") == "published"
+    is_done = status_of(draft) == "published"
     expect posts_of(cy).is_empty() == is_done and posts_of(di).is_empty() != is_done
     expect whip().get("/notices").int_at("items.size") == if is_done { 4 } else { 0 }
-    expect whip().get("/drafts/{rival}").text_at("status")
-      == if is_done { "overtaken" } else { "open" }
+    expect status_of(rival) == if is_done { "overtaken" } else { "open" }
 
     expect send_publish(draft).status() == if is_done { 409 } else { 200 }
     expect whip().get("/notices").int_at("items.size") == 4
@@ -147,7 +147,7 @@ test "a notice keeps the names that its committees and their parents had when it
 
 test "a committee that's renamed or entered during a publication comes before it or after it" {
   with_chamber(() => {
-    draft = draft_of([appoint(bo, scenes.tax)])
+    draft = draft_of([appoint(bo, tax)])
     (status, _, _) = simulate(
       only: [],
       () => tasks.all(
@@ -190,7 +190,7 @@ test "a notice from before names were kept has the wording that it had at the up
       ]
       expect notices_of(ann) == told
       rename(finance, "Fisheries")
-      rename(scenes.tax, "Nets")
+      rename(tax, "Nets")
       expect notices_of(ann) == told
     },
   )

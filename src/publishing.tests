@@ -1,8 +1,8 @@
 import tasks
 import server/scenarios
 import ./scenes {
-  add_to_office, ann, appoint, bo, cy, di, draft_of, finance, health, new_member, posts_of, release,
-  remove, send_publish, stage, tax, whip, with_chamber,
+  add_to_office, ann, appoint, bo, copy_of, cy, di, draft_of, finance, health, new_member, posts_of,
+  release, remove, send_publish, stage, status_of, tax, whip, with_chamber,
 }
 
 with scenarios
@@ -20,7 +20,7 @@ test "a reshuffle is applied all at once, and only once" {
     expect posts_of(cy) == ["member of {health}"]
     expect posts_of(di) == ["member of {finance}", "member of {tax}"]
 
-    expect whip().get("/drafts/{draft}").text_at("status") == "published"
+    expect status_of(draft) == "published"
     for reply in [
       send_publish(draft),
       stage(draft, [release(cy)]),
@@ -147,10 +147,9 @@ test "a copy of an overtaken draft is judged afresh" {
     stale = draft_of([appoint(bo, health), release(cy)])
     expect send_publish(draft_of([appoint(di, health)])).status() == 200
 
-    again = whip().post("/drafts", "\{\"title\":\"Again\",\"copy_of\":{stale}}").int_at("id")
+    again = copy_of(stale).int_at("id")
     expect send_publish(again, revision: 0).status() == 200
     expect posts_of(bo).has("member of {health}") and posts_of(cy).is_empty()
-    expect whip().post("/drafts", `{"title":"Again","copy_of":4}`).text_at("code")
-      == "unknown_draft"
+    expect copy_of(4).text_at("code") == "unknown_draft"
   })
 }

@@ -1,7 +1,7 @@
 import server/scenarios { anonymous }
 import ./scenes {
-  ann, draft_of, finance, release, revision_of, send_fill, send_publish, sign_in, whip,
-  with_small_chamber,
+  ann, draft_of, finance, moves_of, release, revision_of, send_fill, send_publish, sign_in,
+  status_of, whip, with_small_chamber,
 }
 
 with scenarios
@@ -14,8 +14,8 @@ test "a preview that's asked for in the address is refused, and nothing is saved
       expect reply.status() == 400 and reply.text_at("error").contains("preview")
     }
 
-    expect whip().get("/drafts/{draft}").text_at("status") == "open" and revision_of(draft) == 1
-    expect whip().get("/drafts/{draft}/moves").int_at("items.size") == 1
+    expect status_of(draft) == "open" and revision_of(draft) == 1
+    expect moves_of(draft).int_at("items.size") == 1
     expect send_fill(draft, options: `"preview":true`).json_at("appointed")
       == `[{"member_id":4,"committee_id":1,"kind":"member","rank":1},`
         + `{"member_id":4,"committee_id":1,"kind":"chair","rank":1}]`

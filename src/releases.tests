@@ -3,9 +3,9 @@ import tasks
 import server/scenarios { Reply }
 import server/test_db
 import ./scenes {
-  ann, appoint, bo, copy_of, cy, draft_of, finance, health, new_draft, notices_of, posts_of,
-  release, remove, review_of, revision_of, send_fill, send_publish, set_by_hand, stage, whip,
-  with_old_rows, with_rows, workload_limits,
+  ann, appoint, bo, copy_of, cy, draft_of, finance, health, moves_of, new_draft, notices_of,
+  posts_of, release, remove, review_of, revision_of, send_fill, send_publish, set_by_hand, stage,
+  whip, with_old_rows, with_rows, workload_limits,
 }
 
 with scenarios
@@ -26,16 +26,14 @@ fn with_three(scene: fn()) {
   )
 }
 
-fn moves_of(draft: Int) -> Text { whip().get("/drafts/{draft}/moves").json_at("items") }
-
 test "a release's limit is listed where it was given, and a copy keeps it" {
   with_three(() => {
     draft = draft_of([release(ann, limit: 0), release(bo), release(cy, limit: 30)])
-    expect moves_of(draft)
+    expect moves_of(draft).json_at("items")
       == `[{"id":1,"action":"release","member_id":2,"workload_limit":0},`
         + `{"id":2,"action":"release","member_id":3},`
         + `{"id":3,"action":"release","member_id":4,"workload_limit":30}]`
-    expect moves_of(copy_of(draft).int_at("id"))
+    expect moves_of(copy_of(draft).int_at("id")).json_at("items")
       == `[{"id":4,"action":"release","member_id":2,"workload_limit":0},`
         + `{"id":5,"action":"release","member_id":3},`
         + `{"id":6,"action":"release","member_id":4,"workload_limit":30}]`
@@ -59,7 +57,7 @@ test "a limit that isn't 0 to 30, or isn't on a release, is refused with its who
       }
     }
 
-    expect moves_of(draft) == "[]"
+    expect moves_of(draft).json_at("items") == "[]"
     expect stage(draft, [with_limit(release(ann), "0")]).int_at("revision") == 1
   })
 }
@@ -76,7 +74,8 @@ test "a draft releases a member only once, whatever the limits" {
       expect reply.status() == 409 and reply.text_at("code") == "move_exists"
     }
 
-    expect moves_of(draft) == `[{"id":1,"action":"release","member_id":2,"workload_limit":0}]`
+    expect moves_of(draft).json_at("items")
+      == `[{"id":1,"action":"release","member_id":2,"workload_limit":0}]`
   })
 }
 
@@ -155,7 +154,8 @@ test "an overtaken draft sets no limit, and its copy does" {
     expect workload_limits() == [3, 3, 3]
 
     again = copy_of(draft).int_at("id")
-    expect moves_of(again) == `[{"id":3,"action":"release","member_id":2,"workload_limit":0}]`
+    expect moves_of(again).json_at("items")
+      == `[{"id":3,"action":"release","member_id":2,"workload_limit":0}]`
     expect send_publish(again, revision: 0).status() == 200
     expect workload_limits() == [0, 3, 3]
   })
@@ -248,7 +248,7 @@ test "a notice and a release from before there were such limits are as they were
       values (1, 2, '\{"gained":[\{"committee_id":1,"member_id":2,"kind":"member"}],"lost":[]}')
       """,
     () => {
-      expect moves_of(2) == `[{"id":1,"action":"release","member_id":2}]`
+      expect moves_of(2).json_at("items") == `[{"id":1,"action":"release","member_id":2}]`
       expect send_publish(2, revision: 0).status() == 200
       expect workload_limits() == [3]
       expect notices_of(ann) == [

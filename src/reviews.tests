@@ -1,7 +1,7 @@
 import server/scenarios
 import ./scenes {
-  ann, appoint, bo, cy, di, draft_of, finance, health, new_draft, prefer, release, remove,
-  review_of, stage, whip, with_chamber, with_small_chamber,
+  ann, appoint, bo, cy, di, draft_of, finance, health, new_draft, posts_of, prefer, release, remove,
+  review_of, set_by_hand, stage, whip, with_chamber, with_small_chamber,
 }
 
 with scenarios
@@ -9,23 +9,23 @@ with scenarios
 test "a review lists the problems until the moves add up, and changes nothing" {
   with_chamber(() => {
     draft = new_draft()
-    expect whip().get("/drafts/{draft}/review").json_at("can_publish") == "false"
+    expect review_of(draft).json_at("can_publish") == "false"
 
     _ = stage(draft, [appoint(cy, finance)])
-    unfinished = whip().get("/drafts/{draft}/review")
+    unfinished = review_of(draft)
     expect unfinished.json_at("can_publish") == "false"
     expect unfinished.json_at("problems")
       == `[{"type":"over_places","committee_id":1,"kind":"member","filled":3,"places":2}]`
 
     _ = stage(draft, [remove(ann, finance)])
-    finished = whip().get("/drafts/{draft}/review")
+    finished = review_of(draft)
     expect finished.json_at("can_publish") == "true" and finished.int_at("revision") == 2
     expect finished.json_at("gained") == `[{"committee_id":1,"member_id":4,"kind":"member"}]`
     expect finished.int_at("lost.size") == 3
     expect finished.json_at("lost.2")
       == `{"post":{"committee_id":2,"member_id":2,"kind":"member"},"reason":"left_committee"}`
 
-    expect scenes.posts_of(cy) == ["member of {health}"]
+    expect posts_of(cy) == ["member of {health}"]
   })
 }
 
@@ -33,10 +33,10 @@ test "a review uses the limits as they are now" {
   with_chamber(() => {
     draft = new_draft()
     _ = stage(draft, [appoint(bo, health)])
-    expect whip().get("/drafts/{draft}/review").int_at("problems.size") == 0
+    expect review_of(draft).int_at("problems.size") == 0
 
-    _ = whip().patch("/members/{bo}", `{"workload_limit":1}`)
-    expect whip().get("/drafts/{draft}/review").json_at("problems")
+    _ = set_by_hand(bo, 1)
+    expect review_of(draft).json_at("problems")
       == `[{"type":"over_workload","member_id":3,"workload":2,"workload_limit":1}]`
   })
 }

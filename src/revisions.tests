@@ -3,8 +3,8 @@ import json
 import tasks
 import server/scenarios
 import ./scenes {
-  ann, bo, copy_of, cy, di, draft_of, finance, health, items_of, posts_of, release, remove,
-  review_of, revision_of, send_fill, send_publish, set_by_hand, whip, with_small_chamber,
+  ann, bo, copy_of, cy, di, draft_of, finance, health, items_of, moves_of, posts_of, release,
+  remove, review_of, revision_of, send_fill, send_publish, set_by_hand, whip, with_small_chamber,
   workload_limits,
 }
 
@@ -89,7 +89,7 @@ test "putting a limit back revises a draft again, until its release is withdrawn
     for limit in [0, 3] { expect set_by_hand(cy, limit).status() == 204 }
     expect revision_of(draft) == 3
 
-    move_id = whip().get("/drafts/{draft}/moves").int_at("items.0.id")
+    move_id = moves_of(draft).int_at("items.0.id")
     expect whip().delete("/drafts/{draft}/moves/{move_id}").int_at("revision") == 4
     expect set_by_hand(cy, 2).status() == 204 and revision_of(draft) == 4
   })

@@ -174,6 +174,10 @@ pub fn review_of(draft: Int) -> Reply { whip().get("/drafts/{draft}/review") }
 
 pub fn revision_of(draft: Int) -> Int { whip().get("/drafts/{draft}").int_at("revision") }
 
+pub fn status_of(draft: Int) -> Text { whip().get("/drafts/{draft}").text_at("status") }
+
+pub fn moves_of(draft: Int) -> Reply { whip().get("/drafts/{draft}/moves") }
+
 pub fn send_publish(draft: Int, revision: Int = 1) -> Reply {
   whip().post("/drafts/{draft}/publish", json.object().put("revision", revision).finish())
 }

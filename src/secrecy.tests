@@ -4,7 +4,7 @@ import server/scenarios { Reply, TestClient }
 import server/two_worlds
 import ./scenes {
   add_to_office, ann, appoint, bo, copy_of, cy, di, draft_of, finance, health, new_draft, prefer,
-  release, remove, send_fill, send_publish, sign_in, stage, whip, with_chamber,
+  release, remove, review_of, send_fill, send_publish, sign_in, stage, whip, with_chamber,
 }
 
 with scenarios
@@ -47,7 +47,7 @@ fn do_work(work: Work, draft: Int) -> Reply {
     :reviewed => {
       id = copy_of(draft).int_at("id")
       _ = with_status(200, whip().get("/drafts/{id}/suggestions"))
-      with_status(200, whip().get("/drafts/{id}/review"))
+      with_status(200, review_of(id))
     }
     :filled => {
       id = draft_of([release(ann, limit: 0)])
