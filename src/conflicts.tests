@@ -1,7 +1,7 @@
-import ./samples { Person, post, small_chamber }
+import ./samples { Person, post, sample_chamber }
 
 fn is_overtaken(other: Moves, by: Moves) -> Bool {
-  overtakes(plans.plan(small_chamber(), samples.published(), by), other)
+  overtakes(plans.plan(sample_chamber(), samples.published(), by), other)
 }
 
 fn appointing(post: Post) -> Moves { Moves { appointed: Set.of([post]) } }

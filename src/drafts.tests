@@ -62,7 +62,7 @@ test "a member can't tell a draft from one that doesn't exist" {
 
 test "only so many drafts are open at once" {
   with_rows(
-    "insert into draft (title, author_id) select 'Old', 1 from generate_series(1, 99)",
+    ["insert into draft (title, author_id) select 'Old', 1 from generate_series(1, 99)"],
     () => {
       last = new_draft()
       expect whip().post("/drafts", `{"title":"More"}`).text_at("code") == "too_many_drafts"

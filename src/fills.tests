@@ -3,24 +3,23 @@ import server/scenarios { Reply }
 import ./scenes {
   add_to_office, ann, appoint, bo, cy, di, draft_of, finance, health, moves_of, new_draft, posts_of,
   release, remove, review_of, revision_of, send_fill, send_publish, set_by_hand, sign_in, stage,
-  status_of, tax, whip, with_rows,
+  status_of, tax, whip, with_changed_chamber,
 }
 
 with scenarios
 
 const ed = 6
 
-// Ann chairs Finance and sits on Tax. Bo has Finance's other place, and Cy is its substitute. The
-// scene is given a draft that releases Ann.
+// Cy is Finance's substitute and has left Health, Ed has joined, Tax has one place, and only
+// Finance has one for a substitute. The scene is given a draft that releases Ann.
 fn with_promotion(scene: fn(Int)) {
-  with_rows(
+  with_changed_chamber(
     """
-      insert into account (name, role) select unnest(array['Ann', 'Bo', 'Cy', 'Di', 'Ed']), 'member';
-      insert into member values (2, 3), (3, 3), (4, 3), (5, 3), (6, 3);
-      insert into committee (name, parent_id, places, substitute_places)
-      values ('Finance', null, 2, 1), ('Tax', 1, 1, 0), ('Health', null, 2, 0);
-      insert into post values
-        (1, 2, 'member'), (1, 2, 'chair'), (2, 2, 'member'), (1, 3, 'member'), (1, 4, 'substitute');
+      update post set committee_id = 1, kind = 'substitute' where member_id = 4;
+      insert into account (name, role) values ('Ed', 'member');
+      insert into member values (6, 3);
+      update committee set places = 1 where id = 2;
+      update committee set substitute_places = 0 where id <> 1;
       insert into preference values (2, 1, 1), (4, 1, 1), (5, 3, 1), (5, 1, 2), (6, 3, 1), (6, 1, 2)
       """,
     () => scene(draft_of([release(ann)])),

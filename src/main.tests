@@ -15,13 +15,11 @@ with scenarios
 
 // A committee is no one member's, so it's made before any of them.
 fn with_finance(scene: fn()) {
-  with_rows(
+  rows: Sql = """
+    insert into committee (name, parent_id, places, substitute_places)
+    values ('Finance', null, 2, 1), ('Tax', 1, 2, 1)
     """
-      insert into committee (name, parent_id, places, substitute_places)
-      values ('Finance', null, 2, 1), ('Tax', 1, 2, 1)
-      """,
-    scene,
-  )
+  with_rows([rows], scene)
 }
 
 // Gives a new member two each of posts, notices and preferences, and leaves a draft about them

@@ -1,6 +1,8 @@
-import ./samples { post, published, small_chamber }
+import ./samples { post, published, sample_chamber }
 
-fn problems_of(moves: Moves) -> List<Problem> { plan(small_chamber(), published(), moves).problems }
+fn problems_of(moves: Moves) -> List<Problem> {
+  plan(sample_chamber(), published(), moves).problems
+}
 
 test "a move may break a rule until the rest are made" {
   appointed = Set.of([post(:cy, :finance)])

@@ -1,8 +1,8 @@
 import ./rules
-import ./samples { Person, post, published, small_chamber }
+import ./samples { Person, post, published, sample_chamber }
 
 fn lost_by(moves: Moves) -> List<(Post, Reason)> {
-  moves.changes(small_chamber(), published()).lost.map(loss => (loss.post, loss.reason))
+  moves.changes(sample_chamber(), published()).lost.map(loss => (loss.post, loss.reason))
 }
 
 test "leaving a committee ends its chair, and the place and chair on its subcommittee" {
@@ -40,7 +40,7 @@ test "a released member keeps only what the draft appoints them to" {
     appointed: Set.of([post(:ann, :finance)]),
   }
 
-  expect moves.changes(small_chamber(), published()).gained.is_empty()
+  expect moves.changes(sample_chamber(), published()).gained.is_empty()
   expect lost_by(moves) == [
     (post(:ann, :finance, :chair), :released),
     (post(:ann, :tax), :released),
@@ -62,8 +62,8 @@ test "where two reasons are true, what a move asked for comes first, and leaving
 
 test "an appointment that lacks its place stays, and is a problem" {
   moves = Moves { removed: Set.of([post(:bo, :finance)]), appointed: Set.of([post(:bo, :tax)]) }
-  after = moves.changes(small_chamber(), published()).applied_to(published())
-  expect rules.problems(small_chamber(), after) is [:missing_place(_)]
+  after = moves.changes(sample_chamber(), published()).applied_to(published())
+  expect rules.problems(sample_chamber(), after) is [:missing_place(_)]
 }
 
-expect Moves {}.changes(small_chamber(), published()) == Changes { gained: [], lost: [] }
+expect Moves {}.changes(sample_chamber(), published()) == Changes { gained: [], lost: [] }

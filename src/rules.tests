@@ -1,6 +1,6 @@
-import ./samples { Panel, Person, post, small_chamber }
+import ./samples { Panel, Person, post, sample_chamber }
 
-fn judge(posts: [Post]) -> List<Problem> { problems(small_chamber(), Set.of(posts)) }
+fn judge(posts: [Post]) -> List<Problem> { problems(sample_chamber(), Set.of(posts)) }
 
 fn ann_in_charge() -> List<Post> {
   [post(:ann, :finance), post(:ann, :finance, :chair), post(:ann, :tax), post(:ann, :tax, :chair)]

@@ -1,4 +1,5 @@
-// A small chamber for the tests of the rules, which don't run the server.
+// A chamber as plain values, for the tests of the rules, which don't run the server. It's not one
+// of those in scenes.tests: it has few enough posts to try every pair of moves.
 import ./chamber { Arrangement, Chamber, Committee, CommitteeId, Kind, MemberId, Post }
 
 pub type Person = ann | bo | cy
@@ -12,7 +13,7 @@ pub fn post(person: Person, panel: Panel, kind: Kind = :member) -> Post {
 }
 
 // Each committee has two places and one for a substitute, and each member may hold four posts.
-pub fn small_chamber() -> Chamber {
+pub fn sample_chamber() -> Chamber {
   Chamber {
     committees: Map.of(
       Panel.all,

@@ -16,8 +16,8 @@ pub fn with_server(scene: fn()) {
   test_db.run(main.main, database.Migrations.steps, settings: settings, scene)
 }
 
-pub fn with_rows(rows: Sql, scene: fn()) {
-  test_db.run(main.main, database.Migrations.steps, settings: settings, inserts: [rows], scene)
+pub fn with_rows(rows: [Sql], scene: fn()) {
+  test_db.run(main.main, database.Migrations.steps, settings: settings, inserts: rows, scene)
 }
 
 // The rows are added after that many migrations, and the server runs the rest as it starts.
@@ -26,7 +26,7 @@ pub fn with_old_rows(migrations: Int, rows: Sql, scene: fn()) {
   test_db.run(main.main, steps, settings: settings, inserts: [rows], scene)
 }
 
-// The ids of the members and committees in `with_chamber`.
+// The ids of the members and committees in the chambers below.
 pub const ann = 2
 pub const bo = 3
 pub const cy = 4
@@ -35,41 +35,43 @@ pub const finance = 1
 pub const tax = 2
 pub const health = 3
 
+const people: Sql = """
+  insert into account (name, role) select unnest(array['Ann', 'Bo', 'Cy', 'Di']), 'member';
+  insert into member values (2, 3), (3, 3), (4, 3), (5, 3)
+  """
+
+const committees_and_posts: Sql = """
+  insert into committee (name, parent_id, places, substitute_places)
+  values ('Finance', null, 2, 1), ('Tax', 1, 2, 1), ('Health', null, 2, 1);
+  insert into post
+  values (1, 2, 'member'), (1, 2, 'chair'), (2, 2, 'member'), (1, 3, 'member'), (3, 4, 'member')
+  """
+
 // Ann chairs Finance and sits on its subcommittee, Tax. Bo fills Finance's other place, Cy sits on
-// Health, and Di has no post.
-pub fn with_chamber(scene: fn()) {
-  with_rows(
-    """
-      insert into account (name, role)
-      values ('Ann', 'member'), ('Bo', 'member'), ('Cy', 'member'), ('Di', 'member');
-      insert into member values (2, 3), (3, 3), (4, 3), (5, 3);
-      insert into committee (name, parent_id, places, substitute_places)
-      values ('Finance', null, 2, 1), ('Tax', 1, 2, 1), ('Health', null, 2, 1);
-      insert into post
-      values (1, 2, 'member'), (1, 2, 'chair'), (2, 2, 'member'), (1, 3, 'member'), (3, 4, 'member')
-      """,
-    scene,
-  )
+// Health, and Di has no post. Each committee has two places and one for a substitute, and each
+// member may hold three posts.
+pub fn with_chamber(scene: fn()) { with_rows([people, committees_and_posts], scene) }
+
+// The same, once `changes` have been made to its rows.
+pub fn with_changed_chamber(changes: Sql, scene: fn()) {
+  with_rows([people, committees_and_posts, changes], scene)
 }
 
-// Finance and Health have one place each, and there's no Tax. A first draft has made Ann a member
-// and the chair of Finance, and put Bo on Health. Cy would like Finance.
+// It has the same members. Finance and Health have one place each, and there's no Tax. Draft 1,
+// with moves 1 to 3, has made Ann a member and the chair of Finance, put Bo on Health, and sent
+// everyone a notice. Cy would like Finance.
 pub fn with_small_chamber(scene: fn()) {
-  with_rows(
+  rows: Sql = """
+    insert into committee (id, name, places, substitute_places)
+    values (1, 'Finance', 1, 0), (3, 'Health', 1, 0);
+    alter sequence committee_id_seq restart with 4;
+    insert into preference values (4, 1, 1)
     """
-      insert into account (name, role) select unnest(array['Ann', 'Bo', 'Cy', 'Di']), 'member';
-      insert into member values (2, 3), (3, 3), (4, 3), (5, 3);
-      insert into committee (id, name, places, substitute_places)
-      values (1, 'Finance', 1, 0), (3, 'Health', 1, 0);
-      alter sequence committee_id_seq restart with 4;
-      insert into preference values (4, 1, 1)
-      """,
-    () => {
-      opening = [appoint(ann, finance), appoint(ann, finance, "chair"), appoint(bo, health)]
-      expect send_publish(draft_of(opening)).status() == 200
-      scene()
-    },
-  )
+  with_rows([people, rows], () => {
+    opening = [appoint(ann, finance), appoint(ann, finance, "chair"), appoint(bo, health)]
+    expect send_publish(draft_of(opening)).status() == 200
+    scene()
+  })
 }
 
 pub fn with_token(name: Str, token: Str) -> TestClient {

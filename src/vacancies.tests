@@ -1,10 +1,10 @@
-import ./samples { Panel, Person, post, published, small_chamber }
+import ./samples { Panel, Person, post, published, sample_chamber }
 
 fn wish(person: Person, panel: Panel, rank: Int) -> Preference {
   Preference { member_id: person.id(), committee_id: panel.id(), rank }
 }
 
-fn plan_of(moves: Moves) -> Plan { plans.plan(small_chamber(), published(), moves) }
+fn plan_of(moves: Moves) -> Plan { plans.plan(sample_chamber(), published(), moves) }
 
 fn suggested_posts(moves: Moves, wishes: [Preference]) -> List<Post> {
   suggest(plan_of(moves), moves, wishes).flat_map(vacancy => vacancy.candidates.map(candidate => {
