@@ -2,19 +2,15 @@
 # Fills the chamber to its limits, and sends each route its largest request.
 import os
 import sys
-import time
 
 sys.path.insert(0, os.path.join(os.path.dirname(os.path.abspath(__file__)), "lib"))
-from service import appoint, meanwhile, release, running
-
-MEMBERS, COMMITTEES, WORKLOAD, MOVES, OPEN_DRAFTS, CHOICES = 2000, 500, 30, 10_000, 100, 50
+from limits import CHOICES, COMMITTEES, MEMBERS, MOVES, OPEN_DRAFTS, WORKLOAD
+from service import appoint, meanwhile, release, running, timing
 
 
 def timed(method, path, body=None):
-    start = time.monotonic()
-    reply = server.ok(method, path, body)
-    print(f"{method} {path}: {time.monotonic() - start:.1f} s", flush=True)
-    return reply
+    with timing(f"{method} {path}"):
+        return server.ok(method, path, body)
 
 
 def refusal(method, path, body):
@@ -70,10 +66,9 @@ with running() as server:
     preview = timed("POST", f"/drafts/{freeing}/fill", {"revision": 1, "scope": "all", "preview": True})
     assert len(preview["appointed"]) == MEMBERS * 2
 
-    start = time.monotonic()
-    for _ in range(OPEN_DRAFTS - 2):
-        server.add("/drafts", title=name, copy_of=sweeping)
-    print(f"copies: {time.monotonic() - start:.1f} s")
+    with timing("copies"):
+        for _ in range(OPEN_DRAFTS - 2):
+            server.add("/drafts", title=name, copy_of=sweeping)
 
     # The office goes on working during the longest publication, and neither of them is refused.
     staged = server.ok("GET", f"/drafts/{freeing}/moves")["items"]

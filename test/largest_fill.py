@@ -3,22 +3,21 @@
 # all the others are its subcommittees, and everyone has the same preferences.
 import os
 import sys
-import time
 from concurrent.futures import ThreadPoolExecutor
 
 sys.path.insert(0, os.path.join(os.path.dirname(os.path.abspath(__file__)), "lib"))
-from service import appoint, meanwhile, release, running
+from limits import CHOICES, COMMITTEES, MEMBERS, MOVES, WORKLOAD
+from service import appoint, meanwhile, release, running, timing
 
-MEMBERS, COMMITTEES, WORKLOAD, MOVES, CHOICES, SECONDS = 2000, 500, 30, 10_000, 50, 10
+SECONDS = 10
 
 
 def fill(draft, revision, **options):
     """Returns the reply, whether or not it's a refusal."""
-    start = time.monotonic()
-    status, reply = server.call("POST", f"/drafts/{draft}/fill", {"revision": revision, "scope": "all", **options})
-    seconds = time.monotonic() - start
-    print(f"{len(reply['appointed']) if status == 200 else reply}: {seconds:.1f} s", flush=True)
-    assert status in (200, 409) and seconds < SECONDS, (status, seconds)
+    path = f"/drafts/{draft}/fill"
+    with timing(f"POST {path}", limit=SECONDS):
+        status, reply = server.call("POST", path, {"revision": revision, "scope": "all", **options})
+    assert status in (200, 409), (status, reply)
     return reply
 
 

@@ -2,13 +2,13 @@
 # Changes limits under the most open drafts, each of which has the most moves and gives everyone a limit.
 import os
 import sys
-import time
 from concurrent.futures import ThreadPoolExecutor
 
 sys.path.insert(0, os.path.join(os.path.dirname(os.path.abspath(__file__)), "lib"))
-from service import appoint, release, running
+from limits import MEMBERS, MOVES, OPEN_DRAFTS, WORKLOAD
+from service import appoint, release, running, timing
 
-MEMBERS, MOVES, OPEN_DRAFTS, BY_HAND = 2000, 10_000, 100, 50
+BY_HAND = 50
 
 
 def open_revisions():
@@ -16,7 +16,7 @@ def open_revisions():
 
 
 with running() as server:
-    members = [server.add("/members", name="A member", workload_limit=30) for _ in range(MEMBERS)]
+    members = [server.add("/members", name="A member", workload_limit=WORKLOAD) for _ in range(MEMBERS)]
     committees = [server.add("/committees", name="A committee", places=MEMBERS) for _ in range(MOVES // MEMBERS - 1)]
     seats = [appoint(member, committee) for committee in committees for member in members]
     server.ok("POST", f"/drafts/{server.draft_of(seats)}/publish", {"revision": 1})
@@ -26,14 +26,11 @@ with running() as server:
     for _ in range(OPEN_DRAFTS - 1):
         server.add("/drafts", title="A rival", copy_of=draft)
 
-    start = time.monotonic()
-    assert server.ok("POST", f"/drafts/{draft}/publish", {"revision": 1})["overtaken"] == []
-    print(f"publishing: {time.monotonic() - start:.1f} s")
+    with timing("publishing"):
+        assert server.ok("POST", f"/drafts/{draft}/publish", {"revision": 1})["overtaken"] == []
     assert open_revisions() == [1] * (OPEN_DRAFTS - 1)
 
     # These all want the same drafts' rows, and none is refused or lost.
-    start = time.monotonic()
-    with ThreadPoolExecutor(10) as pool:
+    with timing(f"{BY_HAND} limits by hand"), ThreadPoolExecutor(10) as pool:
         list(pool.map(lambda member: server.ok("PATCH", f"/members/{member}", {"workload_limit": 5}), members[-BY_HAND:]))
-    print(f"{BY_HAND} limits by hand: {time.monotonic() - start:.1f} s")
     assert open_revisions() == [1 + BY_HAND] * (OPEN_DRAFTS - 1)

@@ -2,6 +2,7 @@
 import contextlib
 import http.client
 import json
+import math
 import os
 import socket
 import subprocess
@@ -61,6 +62,16 @@ def running(port_offset=0):
 def is_listening(port):
     with socket.socket() as probe:
         return probe.connect_ex(("127.0.0.1", port)) == 0
+
+
+@contextlib.contextmanager
+def timing(label, limit=math.inf):
+    """Prints how long the block took, which has to be under `limit` seconds."""
+    start = time.monotonic()
+    yield
+    seconds = time.monotonic() - start
+    print(f"{label}: {seconds:.1f} s", flush=True)
+    assert seconds < limit, (label, seconds)
 
 
 @contextlib.contextmanager
