@@ -1,6 +1,6 @@
 import tasks
 import server/scenarios { Reply, anonymous, fill_in_path, served_routes, wait }
-import ./scenes { add_to_office, new_member, sign_in, whip, with_old_rows, with_server, with_token }
+import ./scenes { add_to_office, new_member, sign_in, whip, with_server }
 
 with scenarios
 
@@ -50,21 +50,6 @@ test "a whip who is being dismissed can't give themselves a new token" {
     )
     expect (renewed, revoked) == (401, 204)
   })
-}
-
-test "an upgrade ends a token that was stored for the admin, and no other" {
-  with_old_rows(
-    migrations: 21,
-    """
-      update account set token_hash = sha256('the-admins-second-token');
-      insert into account (name, role, token_hash) values ('Wyn', 'whip', sha256('wyns-own-token'))
-      """,
-    () => {
-      expect with_token("admin", "the-admins-second-token").get("/accounts").status() == 401
-      expect with_token("Wyn", "wyns-own-token").get("/accounts").status() == 200
-      expect whip().get("/accounts").status() == 200
-    },
-  )
 }
 
 type Ending = revoked | replaced

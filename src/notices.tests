@@ -1,9 +1,8 @@
-import json
 import tasks
 import server/scenarios { TestClient }
 import ./scenes {
   ann, appoint, bo, cy, di, draft_of, finance, health, items_of, new_committee, notices_of,
-  posts_of, remove, send_publish, sign_in, status_of, tax, whip, with_chamber, with_old_rows,
+  posts_of, remove, rename_committee, send_publish, sign_in, status_of, tax, whip, with_chamber,
   with_small_chamber,
 }
 
@@ -125,17 +124,12 @@ test "a retry under the same key gets the first reply, and sends nothing more" {
 
 // ## Renaming a committee
 
-fn rename(committee_id: Int, name: Str) {
-  body = json.object().put("name", name).finish()
-  expect whip().patch("/committees/{committee_id}", body).status() == 204
-}
-
 test "a notice keeps the names that its committees and their parents had when it was sent" {
   with_small_chamber(() => {
     audit = new_committee("Audit", places: 1, parent_id: finance)
     expect send_publish(draft_of([appoint(ann, audit)])).status() == 200
-    rename(finance, "Farming")
-    rename(audit, "Soil")
+    rename_committee(finance, "Farming")
+    rename_committee(audit, "Soil")
     expect send_publish(draft_of([remove(ann, audit)])).status() == 200
     expect notices_of(ann) == [
       ("You are no longer a member of Soil, a subcommittee of Farming.", none),
@@ -152,7 +146,7 @@ test "a committee that's renamed or entered during a publication comes before it
       only: [],
       () => tasks.all(
         () => send_publish(draft).status(),
-        () => rename(finance, "Farming"),
+        () => rename_committee(finance, "Farming"),
         () => new_committee("Audit", places: 1),
       ),
     )
@@ -161,37 +155,7 @@ test "a committee that's renamed or entered during a publication comes before it
     expect told.trim_prefix("You are now a member of Tax, a subcommittee of ") is "Finance."
       | "Farming."
 
-    rename(finance, "Fisheries")
+    rename_committee(finance, "Fisheries")
     expect notices_of(bo) == [(told, none)]
   })
-}
-
-test "a notice from before names were kept has the wording that it had at the upgrade" {
-  with_old_rows(
-    migrations: 25,
-    """
-      insert into account (name, role) values ('Ann', 'member');
-      insert into member values (2, 3);
-      insert into committee (name, parent_id, places, substitute_places)
-      values ('Finance', null, 1, 0), ('Audit', 1, 1, 0);
-      insert into draft (title, author_id) values ('First', 1), ('Second', 1);
-      with closed as (update draft set status = 'published')
-      insert into notice (draft_id, member_id, changes) values
-        (1, 2, '\{"gained":[\{"committee_id":1,"member_id":2,"kind":"member"},
-          \{"committee_id":1,"member_id":2,"kind":"chair"}],"lost":[]}'),
-        (2, 2, '\{"gained":[],
-          "lost":[\{"post":\{"committee_id":2,"member_id":2,"kind":"member"},"reason":"removed"}]}');
-      update committee set name = 'Farming' where id = 1
-      """,
-    () => {
-      told: List<(Text, Int?)> = [
-        ("You are no longer a member of Audit, a subcommittee of Farming.", none),
-        ("You are now a member of Farming. You are now the chair of Farming.", none),
-      ]
-      expect notices_of(ann) == told
-      rename(finance, "Fisheries")
-      rename(tax, "Nets")
-      expect notices_of(ann) == told
-    },
-  )
 }

@@ -5,7 +5,7 @@ import server/test_db
 import ./scenes {
   ann, appoint, bo, copy_of, cy, draft_of, finance, health, moves_of, new_draft, notices_of,
   posts_of, prefer, release, remove, review_of, revision_of, send_fill, send_publish, set_by_hand,
-  stage, whip, with_old_rows, with_small_chamber, workload_limits,
+  stage, whip, with_small_chamber, workload_limits,
 }
 
 with scenarios
@@ -62,8 +62,6 @@ test "a draft releases a member only once, whatever the limits" {
       == `[{"id":4,"action":"release","member_id":2,"workload_limit":0}]`
   })
 }
-
-// ## Reviewing and publishing
 
 test "publishing a release sets that member's limit, and nobody else's" {
   with_small_chamber(() => {
@@ -184,8 +182,6 @@ test "a higher limit makes room for the same draft's appointments, and a fill ke
   })
 }
 
-// ## Notices
-
 // A member's notices, without the one that `with_small_chamber` sent.
 fn since_opening(member_id: Int) -> List<(Text, Int?)> {
   notices = notices_of(member_id)
@@ -223,34 +219,6 @@ test "a notice keeps the limit that was published, whatever it becomes" {
     ]
   })
 }
-
-test "a notice and a release from before there were such limits are as they were" {
-  with_old_rows(
-    migrations: 23,
-    """
-      insert into account (name, role) values ('Ann', 'member');
-      insert into member values (2, 3);
-      insert into committee (name, places, substitute_places) values ('Finance', 1, 0);
-      insert into post values (1, 2, 'member');
-      insert into draft (title, author_id) values ('Published', 1), ('Open', 1);
-      insert into move (draft_id, action, member_id) values (2, 'release', 2);
-      with closed as (update draft set status = 'published' where id = 1)
-      insert into notice (draft_id, member_id, changes)
-      values (1, 2, '\{"gained":[\{"committee_id":1,"member_id":2,"kind":"member"}],"lost":[]}')
-      """,
-    () => {
-      expect moves_of(2).json_at("items") == `[{"id":1,"action":"release","member_id":2}]`
-      expect send_publish(2, revision: 0).status() == 200
-      expect workload_limits() == [3]
-      expect notices_of(ann) == [
-        ("You are no longer a member of Finance.", none),
-        ("You are now a member of Finance.", none),
-      ]
-    },
-  )
-}
-
-// ## Failures and races
 
 // The drafts' statuses, the limits, each post's holder and the number of notices. It's one
 // statement, since a publication whose client was cut off goes on, and may commit between two.

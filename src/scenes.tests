@@ -10,7 +10,7 @@ import ./main
 
 const admin_token: Str = "the-admin-token-for-tests"
 
-const settings: [Str] = ["ADMIN_TOKEN={admin_token}"]
+pub const settings: [Str] = ["ADMIN_TOKEN={admin_token}"]
 
 pub fn with_server(scene: fn()) {
   test_db.run(main.main, database.Migrations.steps, settings: settings, scene)
@@ -18,12 +18,6 @@ pub fn with_server(scene: fn()) {
 
 pub fn with_rows(rows: [Sql], scene: fn()) {
   test_db.run(main.main, database.Migrations.steps, settings: settings, inserts: rows, scene)
-}
-
-// The rows are added after that many migrations, and the server runs the rest as it starts.
-pub fn with_old_rows(migrations: Int, rows: Sql, scene: fn()) {
-  steps = database.Migrations.steps[..migrations]
-  test_db.run(main.main, steps, settings: settings, inserts: [rows], scene)
 }
 
 // The ids of the members and committees in the chambers below.
@@ -98,6 +92,11 @@ pub fn new_member(name: Str, workload_limit: Int = 5) -> Int {
 pub fn new_committee(name: Str, places: Int, parent_id: Int? = none) -> Int {
   body = json.object().put("name", name).put("parent_id", parent_id).put("places", places)
   whip().post("/committees", body.put("substitute_places", 1).finish()).int_at("id")
+}
+
+pub fn rename_committee(committee_id: Int, name: Str) {
+  body = json.object().put("name", name).finish()
+  expect whip().patch("/committees/{committee_id}", body).status() == 204
 }
 
 // Each item of a list in the reply, as a reply of its own, so that it's read in the same way.
