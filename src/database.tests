@@ -1,13 +1,47 @@
-// The rules about drafts, notices and committees that no route should be able to break.
+// The rules that the database keeps, which no route should be able to break.
 import sql
 import server/scenarios
 import server/test_db
 import ./drafts { Status }
 import ./scenes {
-  appoint, di, draft_of, health, new_draft, refusal_of, release, send_publish, with_chamber,
+  ann, appoint, cy, di, draft_of, finance, health, new_draft, refusal_of, release, send_publish,
+  set_by_hand, whip, with_chamber, with_changed_chamber,
 }
 
 with scenarios
+
+const di_substitutes_on_finance: Sql = "insert into post values (1, 5, 'substitute')"
+
+test "a limit can't be lowered past what's published" {
+  with_changed_chamber(di_substitutes_on_finance, () => {
+    expect whip().patch("/committees/{finance}", `{"places":1}`).status() == 409
+    expect whip().patch("/committees/{finance}", `{"substitute_places":0}`).status() == 409
+    expect set_by_hand(ann, 2).status() == 409
+    expect whip().patch("/committees/{health}", `{"places":1}`).status() == 204
+    expect set_by_hand(di, 1).status() == 204
+
+    // Neither a chair nor a substitute takes up a member's place.
+    expect whip().patch("/committees/{finance}", `{"places":2}`).status() == 204
+  })
+}
+
+test "the database refuses a write that breaks a rule, whoever sends it" {
+  with_changed_chamber(di_substitutes_on_finance, () => {
+    expect refusal_of("insert into post values (3, 3, 'member'), (3, 5, 'member')")
+      .contains("fewer places")
+    expect refusal_of("insert into post values (1, 4, 'substitute')").contains("fewer places")
+    expect refusal_of("insert into post values (1, 3, 'chair')").contains("one_chair")
+    expect refusal_of("insert into post values (1, 5, 'member')").contains("one_place_each")
+    expect refusal_of("insert into post values (3, 2, 'member')").contains("workload limit")
+    expect refusal_of("insert into post values (3, 3, 'chair')").contains("chair_sits_on_committee")
+    expect refusal_of("insert into post values (2, 5, 'member')").contains("sits_on_parent")
+    expect refusal_of("delete from post where committee_id = 1 and member_id = 2")
+      .contains("sits_on_parent")
+    expect refusal_of("delete from post where member_id = 2 and kind = 'member'")
+      .contains("chair_sits_on_committee")
+    expect refusal_of("delete from post where member_id = 2") == "accepted"
+  })
+}
 
 fn refusal_of_publishing(told: [Int], named: [Int] = [1, 2, 3]) -> Text {
   refusal_of("""
@@ -39,7 +73,7 @@ test "a draft is published only along with every committee's name" {
 
 test "a draft is published only along with its releases' limits, and no other move has one" {
   with_chamber(() => {
-    _ = draft_of([release(di, limit: 1), release(scenes.cy), appoint(di, health)])
+    _ = draft_of([release(di, limit: 1), release(cy), appoint(di, health)])
     expect refusal_of("update move set workload_limit = 1 where id = 3")
       .contains("only_a_release_has_a_limit")
 

@@ -2,8 +2,8 @@ import tasks
 import server/scenarios { Reply }
 import ./scenes {
   add_to_office, ann, appoint, bo, cy, di, draft_of, finance, health, moves_of, new_draft, posts_of,
-  release, remove, review_of, revision_of, send_fill, send_publish, set_by_hand, sign_in, stage,
-  status_of, tax, whip, with_changed_chamber,
+  prefer, release, remove, review_of, revision_of, send_fill, send_publish, set_by_hand, sign_in,
+  stage, status_of, tax, whip, with_changed_chamber, with_small_chamber, workload_limits,
 }
 
 with scenarios
@@ -114,6 +114,39 @@ test "a chair isn't given back to the member whom the draft removes from it" {
   with_promotion(_ => {
     draft = draft_of([remove(ann, finance, "chair")])
     expect_fill(send_fill(draft), revision: 2, [given(bo, finance, "chair", none)])
+  })
+}
+
+test "a later fill passes a minister by, unless their release left their limit alone" {
+  limit: Int? = each(0, none)
+  with_small_chamber(() => {
+    expect prefer(ann, [health]).status() == 204
+    promotion = draft_of([release(ann, limit)])
+    expect (review_of(promotion).json_at("new_limits") == "[]") == (limit is none)
+    expect send_publish(promotion).status() == 200
+    expect workload_limits() == [limit else 3, 3, 3, 3]
+
+    filled = send_fill(draft_of([release(bo)]))
+    expect (filled.json_at("appointed"), filled.json_at("unfilled"))
+      == if limit is none {
+        (`[{"member_id":2,"committee_id":3,"kind":"member","rank":1}]`, "[]")
+      } else {
+        ("[]", `[{"committee_id":3,"kind":"member","open_places":1}]`)
+      }
+  })
+}
+
+test "a higher limit makes room for the same draft's appointments, and a fill keeps it" {
+  with_small_chamber(() => {
+    expect set_by_hand(cy, 0).status() == 204
+    draft = draft_of([release(cy, limit: 2), release(ann, limit: 1), appoint(cy, finance)])
+    expect review_of(draft).json_at("problems") == "[]"
+
+    // Both have room, but a fill gives nothing to a member whom the draft releases.
+    expect send_fill(draft, options: `"scope":"all"`).json_at("appointed")
+      == `[{"member_id":3,"committee_id":3,"kind":"chair","rank":null}]`
+    expect send_publish(draft, revision: 2).status() == 200
+    expect workload_limits() == [1, 3, 2, 3] and posts_of(cy) == ["member of {finance}"]
   })
 }
 

@@ -2,8 +2,8 @@ import tasks
 import server/scenarios { TestClient }
 import ./scenes {
   ann, appoint, bo, cy, di, draft_of, finance, health, items_of, new_committee, notices_of,
-  posts_of, remove, rename_committee, send_publish, sign_in, status_of, tax, whip, with_chamber,
-  with_small_chamber,
+  posts_of, release, remove, rename_committee, send_publish, set_by_hand, sign_in, status_of, tax,
+  whip, with_chamber, with_small_chamber,
 }
 
 with scenarios
@@ -119,6 +119,46 @@ test "a retry under the same key gets the first reply, and sends nothing more" {
     }
 
     expect whip().get("/notices").int_at("items.size") == 4
+  })
+}
+
+// ## A release's limit
+
+// A member's notices, without the one that `with_small_chamber` sent.
+fn since_opening(member_id: Int) -> List<(Text, Int?)> {
+  notices = notices_of(member_id)
+  copy notices[..notices.size - 1]
+}
+
+const off_finance: Str =
+  "You are no longer the chair of Finance. You are no longer a member of Finance."
+
+test "a member is told of their new limit, and nobody else is" {
+  with_small_chamber(() => {
+    expect send_publish(draft_of([release(ann, limit: 0)])).status() == 200
+    expect since_opening(ann) == [("{off_finance} Your workload limit is now 0.", 0)]
+    expect since_opening(bo) == [("Your posts are unchanged.", none)]
+  })
+}
+
+test "a notice doesn't mention a limit that stays as it was" {
+  limit: Int? = each(3, none)
+  with_small_chamber(() => {
+    expect send_publish(draft_of([release(ann, limit), release(cy, limit: 1)])).status() == 200
+    expect since_opening(ann) == [(off_finance, none)]
+    expect since_opening(cy) == [("Your posts are unchanged. Your workload limit is now 1.", 1)]
+  })
+}
+
+test "a notice keeps the limit that was published, whatever it becomes" {
+  with_small_chamber(() => {
+    drafts = [draft_of([release(cy, limit: 0)]), draft_of([release(cy, limit: 2)])]
+    for at, draft in drafts { expect send_publish(draft, revision: at + 1).status() == 200 }
+    expect set_by_hand(cy, 5).status() == 204
+    expect since_opening(cy) == [
+      ("Your posts are unchanged. Your workload limit is now 2.", 2),
+      ("Your posts are unchanged. Your workload limit is now 0.", 0),
+    ]
   })
 }
 

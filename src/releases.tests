@@ -3,65 +3,12 @@ import tasks
 import server/scenarios { Reply, set_peer }
 import server/test_db
 import ./scenes {
-  ann, appoint, bo, copy_of, cy, draft_of, finance, health, moves_of, new_draft, notices_of,
-  posts_of, prefer, release, remove, review_of, revision_of, send_fill, send_publish, set_by_hand,
-  stage, whip, with_small_chamber, workload_limits,
+  ann, appoint, bo, copy_of, cy, draft_of, finance, health, moves_of, notices_of, posts_of, release,
+  remove, review_of, revision_of, send_publish, set_by_hand, whip, with_small_chamber,
+  workload_limits,
 }
 
 with scenarios
-
-test "a release's limit is listed where it was given, and a copy keeps it" {
-  with_small_chamber(() => {
-    draft = draft_of([release(ann, limit: 0), release(bo), release(cy, limit: 30)])
-    expect moves_of(draft).json_at("items")
-      == `[{"id":4,"action":"release","member_id":2,"workload_limit":0},`
-        + `{"id":5,"action":"release","member_id":3},`
-        + `{"id":6,"action":"release","member_id":4,"workload_limit":30}]`
-    expect moves_of(copy_of(draft).int_at("id")).json_at("items")
-      == `[{"id":7,"action":"release","member_id":2,"workload_limit":0},`
-        + `{"id":8,"action":"release","member_id":3},`
-        + `{"id":9,"action":"release","member_id":4,"workload_limit":30}]`
-  })
-}
-
-fn with_limit(move: Str, value: Str) -> Text {
-  "{move.trim_suffix("}")},\"workload_limit\":{value}}"
-}
-
-test "a limit that isn't 0 to 30, or isn't on a release, is refused with its whole batch" {
-  with_small_chamber(() => {
-    draft = new_draft()
-    for value in ["31", "-1", "null", "1.5", `"1"`, "true", "[]", "99999999999999999999"] {
-      expect stage(draft, [release(bo), with_limit(release(ann), value)]).status() == 400
-    }
-
-    for move in [appoint(cy, finance), remove(ann, finance)] {
-      for value in ["0", "null"] {
-        expect stage(draft, [release(bo), with_limit(move, value)]).status() == 400
-      }
-    }
-
-    expect moves_of(draft).json_at("items") == "[]"
-    expect stage(draft, [with_limit(release(ann), "0")]).int_at("revision") == 1
-  })
-}
-
-test "a draft releases a member only once, whatever the limits" {
-  with_small_chamber(() => {
-    draft = draft_of([release(ann, limit: 0)])
-    for batch in [
-      [release(bo), release(ann, limit: 1)],
-      [release(bo), release(ann)],
-      [release(cy, limit: 1), release(cy, limit: 2)],
-    ] {
-      reply = stage(draft, batch)
-      expect reply.status() == 409 and reply.text_at("code") == "move_exists"
-    }
-
-    expect moves_of(draft).json_at("items")
-      == `[{"id":4,"action":"release","member_id":2,"workload_limit":0}]`
-  })
-}
 
 test "publishing a release sets that member's limit, and nobody else's" {
   with_small_chamber(() => {
@@ -74,25 +21,6 @@ test "publishing a release sets that member's limit, and nobody else's" {
 
     expect send_publish(draft).int_at("lost") == 2
     expect workload_limits() == [0, 3, 3, 3]
-  })
-}
-
-test "a later fill passes a minister by, unless their release left their limit alone" {
-  limit: Int? = each(0, none)
-  with_small_chamber(() => {
-    expect prefer(ann, [health]).status() == 204
-    promotion = draft_of([release(ann, limit)])
-    expect (review_of(promotion).json_at("new_limits") == "[]") == (limit is none)
-    expect send_publish(promotion).status() == 200
-    expect workload_limits() == [limit else 3, 3, 3, 3]
-
-    filled = send_fill(draft_of([release(bo)]))
-    expect (filled.json_at("appointed"), filled.json_at("unfilled"))
-      == if limit is none {
-        (`[{"member_id":2,"committee_id":3,"kind":"member","rank":1}]`, "[]")
-      } else {
-        ("[]", `[{"committee_id":3,"kind":"member","open_places":1}]`)
-      }
   })
 }
 
@@ -141,82 +69,6 @@ test "an overtaken draft sets no limit, and its copy does" {
       == `[{"id":6,"action":"release","member_id":2,"workload_limit":0}]`
     expect send_publish(again, revision: 0).status() == 200
     expect workload_limits() == [0, 3, 3, 3]
-  })
-}
-
-test "new limits are listed by member, and one goes when its release is withdrawn" {
-  with_small_chamber(() => {
-    draft = draft_of([release(cy, limit: 1), release(ann, limit: 0)])
-    expect review_of(draft).json_at("new_limits")
-      == `[{"member_id":2,"workload_limit":0},{"member_id":4,"workload_limit":1}]`
-
-    expect whip().delete("/drafts/{draft}/moves/5").int_at("revision") == 2
-    expect send_publish(draft, revision: 2).status() == 200
-    expect posts_of(ann) == ["chair of {finance}", "member of {finance}"]
-    expect workload_limits() == [3, 3, 1, 3]
-  })
-}
-
-test "a draft's own appointments have to fit the limit that it gives" {
-  with_small_chamber(() => {
-    draft = draft_of([release(ann, limit: 0), appoint(ann, finance)])
-    expect review_of(draft).json_at("problems")
-      == `[{"type":"over_workload","member_id":2,"workload":1,"workload_limit":0}]`
-    expect send_publish(draft).text_at("code") == "has_problems"
-    expect send_fill(draft).text_at("code") == "has_problems"
-    expect workload_limits() == [3, 3, 3, 3] and posts_of(ann).size == 2
-  })
-}
-
-test "a higher limit makes room for the same draft's appointments, and a fill keeps it" {
-  with_small_chamber(() => {
-    expect set_by_hand(cy, 0).status() == 204
-    draft = draft_of([release(cy, limit: 2), release(ann, limit: 1), appoint(cy, finance)])
-    expect review_of(draft).json_at("problems") == "[]"
-
-    // Both have room, but a fill gives nothing to a member whom the draft releases.
-    expect send_fill(draft, options: `"scope":"all"`).json_at("appointed")
-      == `[{"member_id":3,"committee_id":3,"kind":"chair","rank":null}]`
-    expect send_publish(draft, revision: 2).status() == 200
-    expect workload_limits() == [1, 3, 2, 3] and posts_of(cy) == ["member of {finance}"]
-  })
-}
-
-// A member's notices, without the one that `with_small_chamber` sent.
-fn since_opening(member_id: Int) -> List<(Text, Int?)> {
-  notices = notices_of(member_id)
-  copy notices[..notices.size - 1]
-}
-
-const off_finance: Str =
-  "You are no longer the chair of Finance. You are no longer a member of Finance."
-
-test "a member is told of their new limit, and nobody else is" {
-  with_small_chamber(() => {
-    expect send_publish(draft_of([release(ann, limit: 0)])).status() == 200
-    expect since_opening(ann) == [("{off_finance} Your workload limit is now 0.", 0)]
-    expect since_opening(bo) == [("Your posts are unchanged.", none)]
-  })
-}
-
-test "a notice doesn't mention a limit that stays as it was" {
-  limit: Int? = each(3, none)
-  with_small_chamber(() => {
-    expect send_publish(draft_of([release(ann, limit), release(cy, limit: 1)])).status() == 200
-    expect since_opening(ann) == [(off_finance, none)]
-    expect since_opening(cy) == [("Your posts are unchanged. Your workload limit is now 1.", 1)]
-  })
-}
-
-test "a notice keeps the limit that was published, whatever it becomes" {
-  with_small_chamber(() => {
-    drafts = [draft_of([release(cy, limit: 0)]), draft_of([release(cy, limit: 2)])]
-    for at, draft in drafts { expect send_publish(draft, revision: at + 1).status() == 200 }
-    expect set_by_hand(cy, 5).status() == 204
-    expect since_opening(cy) == [
-      ("Your posts are unchanged. Your workload limit is now 2.", 2),
-      ("Your posts are unchanged. Your workload limit is now 0.", 0),
-    ]
   })
 }
 

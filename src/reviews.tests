@@ -1,7 +1,8 @@
 import server/scenarios
 import ./scenes {
   ann, appoint, bo, cy, di, draft_of, finance, health, new_draft, posts_of, prefer, release, remove,
-  review_of, set_by_hand, stage, whip, with_chamber, with_small_chamber,
+  review_of, send_fill, send_publish, set_by_hand, stage, whip, with_chamber, with_small_chamber,
+  workload_limits,
 }
 
 with scenarios
@@ -56,6 +57,30 @@ test "a review gives each problem's details, and lists them by type" {
         + `"needs":{"committee_id":3,"member_id":4,"kind":"member"}},`
         + `{"type":"member_and_substitute","committee_id":3,"member_id":3,"kind":"substitute"},`
         + `{"type":"not_held","committee_id":1,"member_id":5,"kind":"member"}]`
+  })
+}
+
+test "new limits are listed by member, and one goes when its release is withdrawn" {
+  with_small_chamber(() => {
+    draft = draft_of([release(cy, limit: 1), release(ann, limit: 0)])
+    expect review_of(draft).json_at("new_limits")
+      == `[{"member_id":2,"workload_limit":0},{"member_id":4,"workload_limit":1}]`
+
+    expect whip().delete("/drafts/{draft}/moves/5").int_at("revision") == 2
+    expect send_publish(draft, revision: 2).status() == 200
+    expect posts_of(ann) == ["chair of {finance}", "member of {finance}"]
+    expect workload_limits() == [3, 3, 1, 3]
+  })
+}
+
+test "a draft's own appointments have to fit the limit that it gives" {
+  with_small_chamber(() => {
+    draft = draft_of([release(ann, limit: 0), appoint(ann, finance)])
+    expect review_of(draft).json_at("problems")
+      == `[{"type":"over_workload","member_id":2,"workload":1,"workload_limit":0}]`
+    expect send_publish(draft).text_at("code") == "has_problems"
+    expect send_fill(draft).text_at("code") == "has_problems"
+    expect workload_limits() == [3, 3, 3, 3] and posts_of(ann).size == 2
   })
 }
 
