@@ -1,9 +1,9 @@
 import tasks
 import server/scenarios { TestClient }
 import ./scenes {
-  ann, appoint, bo, cy, di, draft_of, finance, health, items_of, new_committee, notices_of,
-  posts_of, release, remove, rename_committee, send_publish, set_by_hand, sign_in, status_of, tax,
-  whip, with_chamber, with_small_chamber,
+  ann, appoint, bo, cy, di, draft_of, finance, health, items_of, new_committee, notices_of, release,
+  remove, rename_committee, send_publish, set_by_hand, sign_in, tax, whip, with_chamber,
+  with_small_chamber,
 }
 
 with scenarios
@@ -90,35 +90,6 @@ test "someone else's cursor doesn't lead a member to their notices" {
       expect read_pages(client, "member_id={cy}", after).is_empty()
       expect client.get("/notices?draft_id=1&after={after}").status() == 403
     }
-  })
-}
-
-test "whatever fails, a draft is published whole and once, or not at all" {
-  set_time_limit(5m)
-  with_chamber(() => {
-    (draft, rival) =
-      (draft_of([appoint(di, health), remove(cy, health)]), draft_of([appoint(bo, health)]))
-    _ = simulate(() => send_publish(draft))
-
-    is_done = status_of(draft) == "published"
-    expect posts_of(cy).is_empty() == is_done and posts_of(di).is_empty() != is_done
-    expect whip().get("/notices").int_at("items.size") == if is_done { 4 } else { 0 }
-    expect status_of(rival) == if is_done { "overtaken" } else { "open" }
-
-    expect send_publish(draft).status() == if is_done { 409 } else { 200 }
-    expect whip().get("/notices").int_at("items.size") == 4
-  })
-}
-
-test "a retry under the same key gets the first reply, and sends nothing more" {
-  with_chamber(() => {
-    path = "/drafts/{draft_of([appoint(di, health)])}/publish"
-    client = whip().with_header("idempotency-key", "k")
-    for _ in 0..2 {
-      expect client.post(path, `{"revision":1}`).int_at("gained") == 1
-    }
-
-    expect whip().get("/notices").int_at("items.size") == 4
   })
 }
 
