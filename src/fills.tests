@@ -1,9 +1,9 @@
 import tasks
 import server/scenarios { Reply }
 import ./scenes {
-  add_to_office, ann, appoint, bo, cy, di, draft_of, finance, health, moves_of, new_draft, posts_of,
-  prefer, release, remove, review_of, revision_of, send_fill, send_publish, set_by_hand, sign_in,
-  stage, status_of, tax, whip, with_changed_chamber, with_small_chamber, workload_limits,
+  Effect, add_to_office, ann, appoint, bo, cy, di, draft_of, finance, health, moves_of, new_draft,
+  posts_of, prefer, release, remove, review_of, revision_of, send_fill, send_publish, set_by_hand,
+  sign_in, stage, status_of, tax, whip, with_changed_chamber, with_small_chamber, workload_limits,
 }
 
 with scenarios
@@ -237,12 +237,16 @@ test "an empty draft can be filled, and the added moves withdrawn" {
 
 test "whatever fails, a fill is saved whole under one revision, or not at all" {
   set_time_limit(5m)
+  effect = Effect {
+    query: "select concat_ws('; ', (select revision from draft), (select count(*) from move))",
+    before: "1; 1",
+    after: "2; 5",
+    refusal: "revised",
+  }
+
   with_promotion(draft => {
     reply = simulate(() => send_fill(draft))
-    is_done = state_of(draft) == (2, 5)
-    expect is_done or state_of(draft) == (1, 1) and reply.end is not :status(200)
-
-    expect send_fill(draft).status() == if is_done { 409 } else { 200 }
+    _ = effect.check_whole_and_once(reply, retry: () => send_fill(draft))
     expect state_of(draft) == (2, 5)
   })
 }

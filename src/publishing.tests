@@ -1,10 +1,9 @@
 import tasks
 import server/scenarios { Reply, set_peer }
-import server/test_db
 import ./scenes {
-  add_to_office, ann, appoint, bo, copy_of, cy, di, draft_of, finance, health, moves_of, new_member,
-  notices_of, posts_of, release, remove, review_of, revision_of, send_publish, set_by_hand, stage,
-  status_of, tax, whip, with_chamber, with_small_chamber, workload_limits,
+  Effect, add_to_office, ann, appoint, bo, copy_of, cy, di, draft_of, finance, health, moves_of,
+  new_member, notices_of, posts_of, release, remove, review_of, revision_of, send_publish,
+  set_by_hand, stage, status_of, tax, whip, with_chamber, with_small_chamber, workload_limits,
 }
 
 with scenarios
@@ -288,70 +287,69 @@ test "a member isn't both appointed and given a limit of 0 by drafts that are pu
 
 // ## Failures and retries
 
-// The drafts' statuses, the limits, each post's holder and the number of notices. It's one
-// statement, since a publication whose client was cut off goes on, and may commit between two.
-fn saved_state() -> Text {
-  rows = test_db.rows("""
-    select concat_ws('; ',
-      (select string_agg(status, ' ' order by id) from draft),
-      (select string_agg(workload_limit::text, ' ' order by id) from member),
-      (select string_agg(member_id || ' on ' || committee_id, ', ' order by member_id) from post),
-      (select count(*) from notice))
-    """)
-  copy rows[0][0] else panic("concat_ws is never null")
+// The drafts' statuses, the limits, each post's holder and the number of notices.
+const published_state: Sql = """
+  select concat_ws('; ',
+    (select string_agg(status, ' ' order by id) from draft),
+    (select string_agg(workload_limit::text, ' ' order by id) from member),
+    (select string_agg(member_id || ' on ' || committee_id, ', ' order by member_id, committee_id)
+      from post),
+    (select count(*) from notice))
+  """
+
+test "whatever fails, a draft is published whole and once, or not at all" {
+  set_time_limit(5m)
+  swap = Effect {
+    query: published_state,
+    before: "open open; 3 3 3 3; 2 on 1, 2 on 1, 2 on 2, 3 on 1, 4 on 3; 0",
+    after: "published overtaken; 3 3 3 3; 2 on 1, 2 on 1, 2 on 2, 3 on 1, 5 on 3; 4",
+    refusal: "published",
+  }
+
+  with_chamber(() => {
+    (draft, rival) =
+      (draft_of([appoint(di, health), remove(cy, health)]), draft_of([appoint(bo, health)]))
+    reply = simulate(() => send_publish(draft))
+    _ = swap.check_whole_and_once(reply, retry: () => send_publish(draft))
+
+    expect status_of(draft) == "published" and status_of(rival) == "overtaken"
+    expect posts_of(cy).is_empty() and posts_of(di) == ["member of {health}"]
+    expect whip().get("/notices").int_at("items.size") == 4
+  })
 }
 
-const untouched: Str = "published open; 3 3 3 3; 2 on 1, 2 on 1, 3 on 3; 4"
-const promoted: Str = "published published; 0 3 3 3; 3 on 3, 4 on 1; 8"
+const promoting_ann = Effect {
+  query: published_state,
+  before: "published open; 3 3 3 3; 2 on 1, 2 on 1, 3 on 3; 4",
+  after: "published published; 0 3 3 3; 3 on 3, 4 on 1; 8",
+  refusal: "published",
+}
 
-// Has `publish` try a draft, and then tries it again. Returns the second try's reply.
-fn publish_and_retry(publish: fn(Int) -> Reply) -> Reply {
+// Has `publish` try a draft that sets a limit, and then tries again. Returns the retry's reply.
+fn promote_and_retry(publish: fn(Int) -> Reply) -> Reply {
   draft = draft_of([release(ann, limit: 0), appoint(cy, finance)])
-  reply = publish(draft)
-  state = saved_state()
-  expect state == promoted or state == untouched and reply.end is not :status(200)
-
-  again = send_publish(draft)
-  expect again.status() == 200 and state == untouched or again.text_at("code") == "published"
-  expect saved_state() == promoted
+  again = promoting_ann.check_whole_and_once(publish(draft), retry: () => send_publish(draft))
   expect notices_of(ann).map(notice => notice.1) == [0, none]
   again
 }
 
 test "whatever fails, a limit takes effect with the rest of its draft, or not at all" {
   set_time_limit(5m)
-  with_small_chamber(() => _ = publish_and_retry(draft => simulate(() => send_publish(draft))))
+  with_small_chamber(() => _ = promote_and_retry(draft => simulate(() => send_publish(draft))))
 }
 
 // The database is slowed so that the whip gives up partway through, when nothing has been saved.
 // The server goes on and commits, so it's the retry that's refused.
 test "a publication that outlasts its client's connection is still whole" {
   with_small_chamber(() => {
-    again = publish_and_retry(draft => {
+    again = promote_and_retry(draft => {
       set_peer("sql", :slow(200ms))
       reply = whip().with_timeout(500ms).post("/drafts/{draft}/publish", `{"revision":1}`)
-      expect reply.end is :gave_up and saved_state() == untouched
+      expect reply.end is :gave_up and promoting_ann.saved_state() == promoting_ann.before
       reply
     })
 
     expect again.status() == 409
-  })
-}
-
-test "whatever fails, a draft is published whole and once, or not at all" {
-  set_time_limit(5m)
-  with_chamber(() => {
-    (draft, rival) =
-      (draft_of([appoint(di, health), remove(cy, health)]), draft_of([appoint(bo, health)]))
-    _ = simulate(() => send_publish(draft))
-
-    is_done = status_of(draft) == "published"
-    expect posts_of(cy).is_empty() == is_done and posts_of(di).is_empty() != is_done
-    expect whip().get("/notices").int_at("items.size") == if is_done { 4 } else { 0 }
-    expect status_of(rival) == if is_done { "overtaken" } else { "open" }
-
-    expect send_publish(draft).status() == if is_done { 409 } else { 200 }
-    expect whip().get("/notices").int_at("items.size") == 4
   })
 }
 

@@ -202,3 +202,28 @@ pub fn refusal_of(statement: sql.Statement) -> Text {
 
   "accepted"
 }
+
+// ## Writes that may be cut short
+
+// What a write does to the database. `query` gives one text, which is `before` until the write is
+// saved and `after` from then on. `refusal` is the code that a repeat then gets.
+pub data Effect { query: Sql, before: Text, after: Text, refusal: Text }
+
+// It's one statement, since a write whose client was cut off goes on, and may commit between two.
+pub fn Effect.saved_state(self) -> Text {
+  copy test_db.rows(@query)[0][0] else panic("the query gives a text")
+}
+
+// Checks that the write that got `reply` was saved whole or not at all, and that after `retry` it's
+// been saved once. Returns the retry's reply.
+pub fn Effect.check_whole_and_once(self, reply: Reply, retry: fn() -> Reply) -> Reply {
+  state = @saved_state()
+  expect state == @after or state == @before and reply.end is not :status(200)
+
+  // The first try may also commit between that statement and the retry.
+  again = retry()
+  expect again.status() == 200 and state == @before
+    or again.status() == 409 and again.text_at("code") == @refusal
+  expect @saved_state() == @after
+  again
+}
