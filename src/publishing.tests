@@ -1,5 +1,5 @@
 import tasks
-import server/scenarios { Reply, set_peer }
+import server/scenarios { Reply, set_peer, wait }
 import ./scenes {
   Effect, add_to_office, ann, appoint, bo, copy_of, cy, di, draft_of, finance, health, moves_of,
   new_member, notices_of, posts_of, release, remove, review_of, revision_of, send_publish,
@@ -222,6 +222,8 @@ test "when two conflicting drafts are published at once, only one is" {
 }
 
 test "a limit that's set by hand during a publication comes before it or after it" {
+  // The publication is the longer call, so it seldom comes first without a head start.
+  head_start = each(0ms, 1ms, 5ms)
   with_small_chamber(() => {
     draft = draft_of([release(bo, limit: 0), release(cy, limit: 1)])
     (published, for_ann, for_cy) = simulate(
@@ -229,7 +231,10 @@ test "a limit that's set by hand during a publication comes before it or after i
       () => tasks.all(
         () => send_publish(draft),
         () => set_by_hand(ann, 7).status(),
-        () => set_by_hand(cy, 5).status(),
+        () => {
+          wait(head_start)
+          set_by_hand(cy, 5).status()
+        },
       ),
     )
     expect (for_ann, for_cy) == (204, 204)
