@@ -9,10 +9,8 @@ import ./chamber { MemberId, Preference }
 import ./drafts
 import ./filling { Appointment, Filling, Scope, Terms, Unfilled }
 import ./moves
-import ./plans
-import ./posts
 import ./preferences
-import ./publishing { is_plan_for }
+import ./worked_drafts { WorkedDraft, is_plan_for }
 
 pub fn add_routes(edit router: http.Router<Bearer>) {
   // The longest fill computes for over a second, which is too near `posts.whole_chamber`'s limit.
@@ -62,20 +60,13 @@ fn fill(staff: Staff, edit tx: Tx, id: Int, request: Request) -> Filled {
   claim moves.add_appointments.calls.size <= 1 and moves.revise.calls.size <= 1
   claim if request.preview { access.editable_moves never called }
 
-  draft = drafts.find_open(staff, edit tx, id)
-  if draft.revision != request.revision {
-    fail error.conflict("The draft has been revised. Review it again.", code: "revised")
-  }
-
-  staged = moves.load(staff, edit tx, id)
-  plan = plans.plan(posts.load_chamber(edit tx), posts.load(edit tx), staged)
+  WorkedDraft { staged, plan, .. } =
+    worked_drafts.work_out(staff, edit tx, id, reviewed: request.revision)
   if not request.passed_over.all(member_id => plan.chamber.workload_limits.has(member_id)) {
     fail error.bad_request("Someone who is passed over isn't a member.", code: "unknown_member")
   }
 
-  if not plan.problems.is_empty() {
-    fail error.conflict("The draft has problems, which its review lists.", code: "has_problems")
-  }
+  worked_drafts.require_no_problems(plan)
 
   ranks = Map.of(
     preferences.load_all(staff, edit tx),
@@ -87,7 +78,7 @@ fn fill(staff: Staff, edit tx: Tx, id: Int, request: Request) -> Filled {
   moves.require_room(staged.count(), appointed.size)
 
   revision = if request.preview or appointed.is_empty() {
-    draft.revision
+    request.revision
   } else {
     moves.add_appointments(staff, edit tx, id, appointed.map(appointment => appointment.post()))
   }

@@ -15,6 +15,7 @@ import ./plans { Plan }
 import ./posts
 import ./reshuffle { NewLimit }
 import ./rules
+import ./worked_drafts { is_plan_for }
 
 pub fn add_routes(edit router: http.Router<Bearer>) {
   router.with(posts.whole_chamber, group => group.change("POST /drafts/:id/publish", publish))
@@ -92,17 +93,8 @@ fn publish(whip: Whip, edit tx: Tx, id: Int, approval: Approval) -> Published {
       or notices.send_all failed _
   }
 
-  draft = drafts.find_open(whip.staff, edit tx, id)
-  if draft.revision != approval.revision {
-    fail error.conflict("The draft has been revised. Review it again.", code: "revised")
-  }
-
-  staged = moves.load(whip.staff, edit tx, id)
-  plan = plans.plan(posts.load_chamber(edit tx), posts.load(edit tx), staged)
-  if not plan.problems.is_empty() {
-    fail error.conflict("The draft has problems, which its review lists.", code: "has_problems")
-  }
-
+  plan = worked_drafts.work_out(whip.staff, edit tx, id, reviewed: approval.revision).plan
+  worked_drafts.require_no_problems(plan)
   if plan.changes.is_empty() {
     fail error.conflict("The draft would change nothing.", code: "no_changes")
   }
@@ -196,18 +188,6 @@ fn mark_overtaken(whip: Whip, edit tx: Tx, published_id: Int, plan: Plan) -> Lis
 }
 
 // ## Terms for claims
-
-// Whether the plan was made from the limits, the posts and that draft's moves, as they were loaded.
-pub spec fn is_plan_for(draft_id: Int, plan: Plan) -> Bool {
-  any plans.plan(chamber, before, staged) returned made {
-    identical(made, plan)
-      and (any posts.load_chamber(_) returned loaded { identical(loaded, chamber) })
-      and (any posts.load(_) returned loaded { identical(loaded, before) })
-      and any moves.load(_, _, asked) returned loaded {
-        asked == draft_id and identical(loaded, staged)
-      }
-  }
-}
 
 // Whether that draft's own moves were loaded, and bear out the verdict.
 spec fn was_compared(plan: Plan, draft_id: Int, is_overtaken: Bool) -> Bool {

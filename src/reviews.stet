@@ -11,10 +11,10 @@ import ./moves
 import ./plans { Plan }
 import ./posts
 import ./preferences
-import ./publishing { is_plan_for }
 import ./reshuffle { Loss, NewLimit }
 import ./rules { Problem }
 import ./vacancies { Vacancy }
+import ./worked_drafts { WorkedDraft, is_plan_for }
 
 pub fn add_routes(edit router: http.Router<Bearer>) {
   router.with(posts.whole_chamber, group => {
@@ -44,11 +44,9 @@ fn review(staff: Staff, edit tx: Tx, id: Int) -> Review {
     }
   }
 
-  draft = drafts.find_open(staff, edit tx, id)
-  plan =
-    plans.plan(posts.load_chamber(edit tx), posts.load(edit tx), moves.load(staff, edit tx, id))
+  WorkedDraft { revision, plan, .. } = worked_drafts.work_out(staff, edit tx, id)
   Review {
-    revision: draft.revision,
+    revision,
     can_publish: plan.problems.is_empty() and not plan.changes.is_empty(),
     problems: plan.problems,
     gained: plan.changes.gained,
@@ -88,9 +86,7 @@ fn suggest(staff: Staff, edit tx: Tx, id: Int) -> Suggestions {
     }
   }
 
-  draft = drafts.find_open(staff, edit tx, id)
-  staged = moves.load(staff, edit tx, id)
-  plan = plans.plan(posts.load_chamber(edit tx), posts.load(edit tx), staged)
+  WorkedDraft { revision, staged, plan } = worked_drafts.work_out(staff, edit tx, id)
   wishes = preferences.load_all(staff, edit tx)
-  Suggestions { revision: draft.revision, vacancies: vacancies.suggest(plan, staged, wishes) }
+  Suggestions { revision, vacancies: vacancies.suggest(plan, staged, wishes) }
 }
