@@ -5,10 +5,10 @@ import sql { Row }
 import server/auth
 import server/db { Page, Tx }
 import server/http { Created }
-import server/owned
 import server/row
 import server/verbs { Verbs }
 import ./access { Bearer, Role, Whip }
+import ./api { Added, Name, Paging }
 
 pub fn add_routes(edit router: http.Router<Bearer>) {
   router.read("GET /accounts", list_accounts)
@@ -18,12 +18,6 @@ pub fn add_routes(edit router: http.Router<Bearer>) {
   router.change("POST /accounts/:id/token", replace_token, key: :ignored)
   router.change("DELETE /accounts/:id/token", revoke_token)
 }
-
-// Reads a list's `after` and `limit` from the query string.
-pub type Paging = owned.Wanted<100>
-
-pub type Name = Text where it.char_count() <= 200 and not it.is_blank()
-pub data Added is Json, Row { id: Int }
 
 data Account is Json, Row { id: Int, name: Text, role: Role }
 

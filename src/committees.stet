@@ -6,7 +6,7 @@ import server/http { Created }
 import server/row
 import server/verbs { Verbs }
 import ./access { Bearer, Staff, User }
-import ./accounts { Added, Name, Paging }
+import ./api { Added, Name, Paging }
 import ./chamber { Committee, CommitteeId, Places }
 
 pub fn add_routes(edit router: http.Router<Bearer>) {

@@ -7,7 +7,7 @@ import server/http { Created }
 import server/row
 import server/verbs { Verbs }
 import ./access { Bearer, Staff, Whip }
-import ./accounts { Added, Name, Paging }
+import ./api { Added, Name, Paging }
 import ./chamber { MemberId }
 
 pub fn add_routes(edit router: http.Router<Bearer>) {

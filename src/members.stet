@@ -7,7 +7,7 @@ import server/http { Created }
 import server/row
 import server/verbs { Verbs }
 import ./access { Bearer, Staff, User }
-import ./accounts { Added, Name, Paging }
+import ./api { Added, Name, Paging }
 import ./chamber { MemberId, WorkloadLimit }
 import ./drafts
 

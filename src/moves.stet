@@ -8,7 +8,7 @@ import server/http
 import server/row
 import server/verbs { Verbs }
 import ./access { Bearer, Staff }
-import ./accounts { Paging }
+import ./api { Paging }
 import ./chamber { CommitteeId, Kind, MemberId, Post, WorkloadLimit }
 import ./committees
 import ./drafts { Draft }

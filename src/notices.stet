@@ -7,7 +7,7 @@ import server/http
 import server/tables
 import server/verbs { Verbs }
 import ./access { Bearer, User, Whip }
-import ./accounts { Paging }
+import ./api { Paging }
 import ./chamber { Chamber, CommitteeId, MemberId, Post, WorkloadLimit }
 import ./plans { Plan }
 import ./reshuffle { Changes, Loss }

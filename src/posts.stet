@@ -4,7 +4,7 @@ import server/db { Page, Tx }
 import server/http
 import server/verbs { Verbs }
 import ./access { Bearer, User }
-import ./accounts { Paging }
+import ./api { Paging }
 import ./chamber { Arrangement, Chamber, Committee, MemberId, Post, WorkloadLimit }
 
 pub fn add_routes(edit router: http.Router<Bearer>) { router.read("GET /posts", list_posts) }
