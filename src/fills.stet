@@ -13,7 +13,7 @@ import ./preferences
 import ./worked_drafts { WorkedDraft, is_plan_for }
 
 pub fn add_routes(edit router: http.Router<Bearer>) {
-  // The longest fill computes for over a second, which is too near `posts.whole_chamber`'s limit.
+  // The longest fill computes for over a second, which is too near `worked_drafts.cpu_limit`.
   router.with(http.Options { cpu: 10s }, group => group.change("POST /drafts/:id/fill", fill))
 }
 

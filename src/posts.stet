@@ -1,11 +1,10 @@
 // The published arrangement, which everyone may read.
-import sql { Row }
 import server/db { Page, Tx }
 import server/http
 import server/verbs { Verbs }
 import ./access { Bearer, User }
 import ./api { Paging }
-import ./chamber { Arrangement, Chamber, Committee, MemberId, Post, WorkloadLimit }
+import ./chamber { Arrangement, Post }
 
 pub fn add_routes(edit router: http.Router<Bearer>) { router.read("GET /posts", list_posts) }
 
@@ -18,20 +17,6 @@ fn list_posts(_: User, filter: Filter, paging: Paging) -> Page<Post> {
   db.page<Post>(rows, "committee_id, member_id, kind", paging.page())
 }
 
-// For the routes that work on the whole arrangement, which is slow in the largest chamber.
-pub const whole_chamber = http.Options { cpu: 2s }
-
 pub fn load(edit tx: Tx) -> Arrangement {
   Set.of(tx.all<Post>("select * from {access.posts()} order by committee_id, member_id, kind"))
-}
-
-data MemberLimit is Row { id: MemberId, workload_limit: WorkloadLimit }
-
-pub fn load_chamber(edit tx: Tx) -> Chamber {
-  committees = tx.all<Committee>("select * from {access.committees()} order by id")
-  members = tx.all<MemberLimit>("select * from {access.members()} order by id")
-  Chamber {
-    committees: Map.of(committees, committee => (committee.id, committee)),
-    workload_limits: Map.of(members, member => (member.id, member.workload_limit)),
-  }
 }

@@ -18,7 +18,7 @@ import ./rules
 import ./worked_drafts { is_plan_for }
 
 pub fn add_routes(edit router: http.Router<Bearer>) {
-  router.with(posts.whole_chamber, group => group.change("POST /drafts/:id/publish", publish))
+  router.with(worked_drafts.cpu_limit, group => group.change("POST /drafts/:id/publish", publish))
 }
 
 // The whip names the revision that they reviewed, so no move or change to a limit is published
@@ -82,7 +82,7 @@ fn publish(whip: Whip, edit tx: Tx, id: Int, approval: Approval) -> Published {
     found.revision != approval.revision
       or plans.plan called
       or moves.load failed _
-      or posts.load_chamber failed _
+      or worked_drafts.load_chamber failed _
       or posts.load failed _
   }
 

@@ -9,7 +9,6 @@ import ./chamber { Post }
 import ./drafts
 import ./moves
 import ./plans { Plan }
-import ./posts
 import ./preferences
 import ./reshuffle { Loss, NewLimit }
 import ./rules { Problem }
@@ -17,7 +16,7 @@ import ./vacancies { Vacancy }
 import ./worked_drafts { WorkedDraft, is_plan_for }
 
 pub fn add_routes(edit router: http.Router<Bearer>) {
-  router.with(posts.whole_chamber, group => {
+  router.with(worked_drafts.cpu_limit, group => {
     group.query("GET /drafts/:id/review", review)
     group.query("GET /drafts/:id/suggestions", suggest)
   })
