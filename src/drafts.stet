@@ -103,6 +103,17 @@ pub fn find_open(staff: Staff, edit tx: Tx, id: Int) -> Draft {
   }
 }
 
+// Gives an open draft a new revision, for a change to its moves, and returns it.
+pub fn revise(staff: Staff, edit tx: Tx, id: Int) -> Int {
+  claim if succeeds { find_open(id: id) returned _ }
+
+  draft = find_open(staff, edit tx, id)
+  row.required(tx.execute_one<Int>("""
+    update {access.drafts(staff)} set revision = revision + 1 where id = {draft.id}
+    returning revision
+    """))
+}
+
 // A release's limit is only shown in a review if it differs from the member's. So once these
 // members' limits have changed, the drafts that give them one have to be reviewed again.
 pub fn revise_for_limits(staff: Staff, edit tx: Tx, member_ids: [MemberId]) {

@@ -47,7 +47,7 @@ fn fill(staff: Staff, edit tx: Tx, id: Int, request: Request) -> Filled {
   // Just the reply's appointments are saved, under one new revision. A preview saves nothing.
   claim if succeeds {
     if request.preview or result.appointed.is_empty() {
-      moves.revise never called and result.revision == request.revision
+      drafts.revise never called and result.revision == request.revision
     } else {
       any moves.add_appointments(_, _, asked, saved) returned revision {
         asked == id
@@ -57,7 +57,7 @@ fn fill(staff: Staff, edit tx: Tx, id: Int, request: Request) -> Filled {
     }
   }
 
-  claim moves.add_appointments.calls.size <= 1 and moves.revise.calls.size <= 1
+  claim moves.add_appointments.calls.size <= 1 and drafts.revise.calls.size <= 1
   claim if request.preview { access.editable_moves never called }
 
   WorkedDraft { staged, plan, .. } =

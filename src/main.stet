@@ -44,7 +44,7 @@ claim never uses drafts.revise_for_limits except [publishing.publish, members.ch
 // A draft's moves change only in a transaction that has created it, or has found it open and given
 // it a new revision. So the revision that the whip names stands for one set of moves.
 claim before access.editable_moves(_, draft_id) inside db.change {
-  moves.revise(id: draft_id) returned _
+  drafts.revise(id: draft_id) returned _
     or any drafts.insert_empty(_, _, _) returned added { added.id == draft_id }
 }
 

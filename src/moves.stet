@@ -86,10 +86,10 @@ fn list_moves(staff: Staff, edit tx: Tx, id: Int, paging: Paging) -> Page<Listed
 type Batch = List<Move> where 1 <= it.size <= max_moves
 data NewMoves is Json { moves: Batch }
 data NewRow is Row { draft_id: Int, move: MoveRow }
-data Revised is Json, Row { revision: Int }
+data Revised is Json { revision: Int }
 
 fn add_moves(staff: Staff, edit tx: Tx, id: Int, new: NewMoves) -> Revised {
-  revised = revise(staff, edit tx, id)
+  revision = drafts.revise(staff, edit tx, id)
   rows = new.moves.map(move => NewRow { draft_id: id, move: move.to_row() })
 
   members = Set.of(tx.all<MemberId>("select id from {access.members()}"))
@@ -105,7 +105,7 @@ fn add_moves(staff: Staff, edit tx: Tx, id: Int, new: NewMoves) -> Revised {
     fail error.conflict("The draft would have two moves about the same thing.", code: "move_exists")
   }
 
-  revised
+  Revised { revision }
 }
 
 pub fn require_room(staged: Int, added: Size) {
@@ -116,26 +116,16 @@ pub fn require_room(staged: Int, added: Size) {
 
 // Returns the new revision. The draft has to have room, and no move about any of these posts.
 pub fn add_appointments(staff: Staff, edit tx: Tx, id: Int, posts: [Post]) -> Int {
-  revised = revise(staff, edit tx, id)
+  revision = drafts.revise(staff, edit tx, id)
   rows = posts.map(post => NewRow { draft_id: id, move: row_for(:appoint, post) })
   _ = tx.insert_all(access.editable_moves(staff, id), rows)
-  revised.revision
+  revision
 }
 
 fn withdraw_move(staff: Staff, edit tx: Tx, id: Int, move_id: Int) -> Revised {
-  revised = revise(staff, edit tx, id)
+  revision = drafts.revise(staff, edit tx, id)
   tx.must_change("delete from {access.editable_moves(staff, id)} where id = {move_id}")
-  revised
-}
-
-fn revise(staff: Staff, edit tx: Tx, id: Int) -> Revised {
-  claim if succeeds { drafts.find_open(id: id) returned _ }
-
-  draft = drafts.find_open(staff, edit tx, id)
-  row.required(tx.execute_one<Revised>("""
-    update {access.drafts(staff)} set revision = revision + 1 where id = {draft.id}
-    returning revision
-    """))
+  Revised { revision }
 }
 
 pub fn load(staff: Staff, edit tx: Tx, draft_id: Int) -> Moves {
