@@ -61,3 +61,9 @@ fn change_member(staff: Staff, edit tx: Tx, id: Int, changes: MemberChanges) {
   )
   if limit != was { drafts.revise_for_limits(staff, edit tx, [MemberId(id)]) }
 }
+
+// It doesn't refuse the request itself, since an unknown id gets 404 in a path and 400 in a body.
+pub fn are_known(edit tx: Tx, ids: [MemberId]) -> Bool {
+  wanted = Set.of(ids).keys()
+  tx.one<Int>("select count(*) from {access.members()} where id = any({wanted})") == wanted.size
+}

@@ -12,6 +12,7 @@ import ./api { Paging }
 import ./chamber { CommitteeId, Kind, MemberId, Post, WorkloadLimit }
 import ./committees
 import ./drafts { Draft }
+import ./members
 import ./reshuffle { Moves }
 
 pub fn add_routes(edit router: http.Router<Bearer>) {
@@ -92,8 +93,7 @@ fn add_moves(staff: Staff, edit tx: Tx, id: Int, new: NewMoves) -> Revised {
   revision = drafts.revise(staff, edit tx, id)
   rows = new.moves.map(move => NewRow { draft_id: id, move: move.to_row() })
 
-  members = Set.of(tx.all<MemberId>("select id from {access.members()}"))
-  if not rows.all(new_row => members.has(new_row.move.member_id)) {
+  if not members.are_known(edit tx, rows.map(new_row => new_row.move.member_id)) {
     fail error.bad_request("A move names someone who isn't a member.", code: "unknown_member")
   }
 

@@ -7,6 +7,7 @@ import server/verbs { Verbs }
 import ./access { Bearer, Staff, User }
 import ./chamber { CommitteeId, MemberId, Preference }
 import ./committees
+import ./members
 
 pub fn add_routes(edit router: http.Router<Bearer>) {
   router.query("GET /members/:id/preferences", show_preferences)
@@ -51,5 +52,6 @@ pub fn load_all(staff: Staff, edit tx: Tx) -> List<Preference> {
 }
 
 fn find_member(edit tx: Tx, id: Int) -> MemberId {
-  error.found(tx.one<MemberId>("select id from {access.members()} where id = {id}"))
+  if not members.are_known(edit tx, [MemberId(id)]) { fail error.not_found() }
+  MemberId(id)
 }
