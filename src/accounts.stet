@@ -9,6 +9,7 @@ import server/row
 import server/verbs { Verbs }
 import ./access { Bearer, Role, Whip }
 import ./api { Added, Name, Paging }
+import ./queries
 
 pub fn add_routes(edit router: http.Router<Bearer>) {
   router.read("GET /accounts", list_accounts)
@@ -18,6 +19,8 @@ pub fn add_routes(edit router: http.Router<Bearer>) {
   router.change("POST /accounts/:id/token", replace_token, key: :ignored)
   router.change("DELETE /accounts/:id/token", revoke_token)
 }
+
+pub const list = queries.list("GET /accounts")
 
 data Account is Json, Row { id: Int, name: Text, role: Role }
 

@@ -8,12 +8,15 @@ import server/verbs { Verbs }
 import ./access { Bearer, Staff, User }
 import ./api { Added, Name, Paging }
 import ./chamber { Committee, CommitteeId, Places }
+import ./queries
 
 pub fn add_routes(edit router: http.Router<Bearer>) {
   router.read("GET /committees", list_committees)
   router.change("POST /committees", add_committee)
   router.change("PATCH /committees/:id", change_committee)
 }
+
+pub const list = queries.list("GET /committees")
 
 const max_committees = 500
 

@@ -9,6 +9,7 @@ import server/verbs { Verbs }
 import ./access { Bearer, Staff, Whip }
 import ./api { Added, Name, Paging }
 import ./chamber { MemberId }
+import ./queries
 
 pub fn add_routes(edit router: http.Router<Bearer>) {
   router.read("GET /drafts", list_drafts)
@@ -16,6 +17,8 @@ pub fn add_routes(edit router: http.Router<Bearer>) {
   router.read("GET /drafts/:id", show_draft)
   router.change("DELETE /drafts/:id", discard_draft)
 }
+
+pub const list = queries.filtered_list<Filter>("GET /drafts")
 
 // Publishing one draft looks at all the others that are open.
 const max_open_drafts = 100

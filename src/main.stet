@@ -76,6 +76,17 @@ fn add_routes(edit router: http.Router<Bearer>) {
   router.health("/healthz", () => true)
 }
 
+// The only routes that take names in their queries.
+const lists: List<queries.ListRoute> = [
+  accounts.list,
+  members.list,
+  committees.list,
+  posts.list,
+  drafts.list,
+  moves.list,
+  notices.list,
+]
+
 // A request's time has to cover a few tries at the largest publication.
 const time_limit = 60s
 
@@ -115,7 +126,7 @@ fn main() {
         request => access.sign_in(request, admin_token),
         http.json_errors,
         add_routes,
-        order: queries.KnownNamesOnly {},
+        order: queries.KnownNamesOnly { lists },
       )
     }
   })

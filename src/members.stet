@@ -10,12 +10,15 @@ import ./access { Bearer, Staff, User }
 import ./api { Added, Name, Paging }
 import ./chamber { MemberId, WorkloadLimit }
 import ./drafts
+import ./queries
 
 pub fn add_routes(edit router: http.Router<Bearer>) {
   router.read("GET /members", list_members)
   router.change("POST /members", add_member)
   router.change("PATCH /members/:id", change_member)
 }
+
+pub const list = queries.list("GET /members")
 
 const max_members = 2_000
 

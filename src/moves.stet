@@ -13,6 +13,7 @@ import ./chamber { CommitteeId, Kind, MemberId, Post, WorkloadLimit }
 import ./committees
 import ./drafts { Draft }
 import ./members
+import ./queries
 import ./reshuffle { Moves }
 
 pub fn add_routes(edit router: http.Router<Bearer>) {
@@ -22,6 +23,8 @@ pub fn add_routes(edit router: http.Router<Bearer>) {
     group.change("POST /drafts/:id/moves", add_moves)
   })
 }
+
+pub const list = queries.list("GET /drafts/:id/moves")
 
 const max_moves = 10_000
 

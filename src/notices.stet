@@ -10,9 +10,12 @@ import ./access { Bearer, User, Whip }
 import ./api { Paging }
 import ./chamber { Chamber, CommitteeId, MemberId, Post, WorkloadLimit }
 import ./plans { Plan }
+import ./queries
 import ./reshuffle { Changes, Loss }
 
 pub fn add_routes(edit router: http.Router<Bearer>) { router.query("GET /notices", list_notices) }
+
+pub const list = queries.filtered_list<Filter>("GET /notices")
 
 // ## Sending
 

@@ -5,8 +5,11 @@ import server/verbs { Verbs }
 import ./access { Bearer, User }
 import ./api { Paging }
 import ./chamber { Arrangement, Post }
+import ./queries
 
 pub fn add_routes(edit router: http.Router<Bearer>) { router.read("GET /posts", list_posts) }
+
+pub const list = queries.filtered_list<Filter>("GET /posts")
 
 data Filter is http.Query { committee_id: Int? = none, member_id: Int? = none }
 
