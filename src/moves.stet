@@ -1,6 +1,7 @@
 // The moves that a draft stages. None is judged as it's added, since it may break a rule until the
 // rest are made.
 import error
+import format
 import json { Json }
 import sql { Row }
 import server/db { Page, Tx }
@@ -73,14 +74,8 @@ fn MoveRow.post(self) -> Post {
   }
 }
 
-data ListedMove is Json, Row {
-  id: Int,
-  action: Action,
-  member_id: MemberId,
-  committee_id: CommitteeId?,
-  kind: Kind?,
-  workload_limit: WorkloadLimit?,
-}
+// The move's fields are written beside its id.
+data ListedMove is Json, Row { id: Int, move: format.Flat<MoveRow> }
 
 fn list_moves(staff: Staff, edit tx: Tx, id: Int, paging: Paging) -> Page<ListedMove> {
   draft = error.found(tx.find<Draft>(access.drafts(staff), id))
