@@ -59,7 +59,7 @@ pub Whip is verbs.Caller<Bearer> {
 // Returns the account's id, or fails if the token is no longer that account's.
 fn confirm_token(edit tx: Tx, bearer: Bearer) -> Int {
   hash = bearer.token_hash else return bearer.id
-  tx.one<Int>("select id from {Accounts.rows()} where id = {bearer.id} and token_hash = {hash}")
+  tx.one<Int>("select id from {AccountTable.rows()} where id = {bearer.id} and token_hash = {hash}")
     else fail error.new(401, code: "token_revoked")
 }
 
@@ -83,7 +83,7 @@ pub fn sign_in(request: http.SignInRequest, admin_token: keys.Key) -> auth.SignI
 }
 
 fn find_bearer(take hash: [u8; 32]) -> auth.LookupResult<Bearer> {
-  owner = Accounts.whole().find_by_token<TokenOwner>("token_hash", hash) else return :unknown
+  owner = AccountTable.whole().find_by_token<TokenOwner>("token_hash", hash) else return :unknown
   :found(Bearer { id: owner.id, token_hash: hash }, Int(owner.role))
 }
 
@@ -93,99 +93,99 @@ fn account_of(bearer: Bearer) -> Text { "{bearer.id}" }
 
 pub type AllRows<T> = sql.Writable<T, sql.Everyone>
 
-pub type Accounts {}
+pub type AccountTable {}
 
-Accounts is tables.Shared {
+AccountTable is tables.Shared {
   name = "account"
   fixed = ["role"]
 }
 
-pub fn accounts(_: Whip) -> AllRows<Accounts> { Accounts.rows() }
+pub fn accounts(_: Whip) -> AllRows<AccountTable> { AccountTable.rows() }
 
 // Staff enter members, but can't make or change an account of the office's.
-pub fn member_accounts(_: Staff) -> AllRows<Accounts> {
-  Accounts.rows().restrict_to("role = 'member'")
+pub fn member_accounts(_: Staff) -> AllRows<AccountTable> {
+  AccountTable.rows().restrict_to("role = 'member'")
 }
 
 pub data MemberName is Row { id: Int, name: Text }
 
 pub fn member_names() -> sql.Rows<MemberName> {
-  "select id, name from {Accounts.rows()} where role = 'member'"
+  "select id, name from {AccountTable.rows()} where role = 'member'"
 }
 
-pub type Members {}
+pub type MemberTable {}
 
-Members is tables.Shared {
+MemberTable is tables.Shared {
   name = "member"
   fixed = ["id"]
 }
 
-pub fn members() -> sql.Rows<Members> { Members.rows().read_only() }
-pub fn editable_members(_: Staff) -> AllRows<Members> { Members.rows() }
-pub fn editable_limits(_: Whip) -> AllRows<Members> { Members.rows() }
+pub fn members() -> sql.Rows<MemberTable> { MemberTable.rows().read_only() }
+pub fn editable_members(_: Staff) -> AllRows<MemberTable> { MemberTable.rows() }
+pub fn editable_limits(_: Whip) -> AllRows<MemberTable> { MemberTable.rows() }
 
-pub type Committees {}
+pub type CommitteeTable {}
 
-Committees is tables.Shared {
+CommitteeTable is tables.Shared {
   name = "committee"
   fixed = ["parent_id"]
 }
 
-pub fn committees() -> sql.Rows<Committees> { Committees.rows().read_only() }
-pub fn editable_committees(_: Staff) -> AllRows<Committees> { Committees.rows() }
+pub fn committees() -> sql.Rows<CommitteeTable> { CommitteeTable.rows().read_only() }
+pub fn editable_committees(_: Staff) -> AllRows<CommitteeTable> { CommitteeTable.rows() }
 
-pub type Posts {}
-Posts is tables.Shared { name = "post" }
+pub type PostTable {}
+PostTable is tables.Shared { name = "post" }
 
-pub fn posts() -> sql.Rows<Posts> { Posts.rows().read_only() }
-pub fn editable_posts(_: Whip) -> AllRows<Posts> { Posts.rows() }
+pub fn posts() -> sql.Rows<PostTable> { PostTable.rows().read_only() }
+pub fn editable_posts(_: Whip) -> AllRows<PostTable> { PostTable.rows() }
 
-pub type Drafts {}
+pub type DraftTable {}
 
-Drafts is tables.Shared {
+DraftTable is tables.Shared {
   name = "draft"
   fixed = ["author_id"]
 }
 
-pub fn drafts(_: Staff) -> AllRows<Drafts> { Drafts.rows() }
+pub fn drafts(_: Staff) -> AllRows<DraftTable> { DraftTable.rows() }
 
-pub type Moves {}
+pub type MoveTable {}
 
-Moves is tables.Shared {
+MoveTable is tables.Shared {
   name = "move"
   fixed = ["draft_id"]
 }
 
-pub fn moves(_: Staff) -> sql.Rows<Moves> { Moves.rows().read_only() }
+pub fn moves(_: Staff) -> sql.Rows<MoveTable> { MoveTable.rows().read_only() }
 
-pub fn editable_moves(_: Staff, draft_id: Int) -> AllRows<Moves> {
-  Moves.rows().restrict_to("draft_id = {draft_id}")
+pub fn editable_moves(_: Staff, draft_id: Int) -> AllRows<MoveTable> {
+  MoveTable.rows().restrict_to("draft_id = {draft_id}")
 }
 
-pub type Notices {}
-Notices is tables.Shared { name = "notice" }
+pub type NoticeTable {}
+NoticeTable is tables.Shared { name = "notice" }
 
-pub fn notices_to_send(_: Whip) -> AllRows<Notices> { Notices.rows() }
+pub fn notices_to_send(_: Whip) -> AllRows<NoticeTable> { NoticeTable.rows() }
 
 // The office sees everyone's notices, and a member only their own.
-pub fn visible_notices(user: User) -> sql.Rows<Notices> {
-  if user.staff is not none { return Notices.rows().read_only() }
-  Notices.rows().where("member_id = {user.id}").read_only()
+pub fn visible_notices(user: User) -> sql.Rows<NoticeTable> {
+  if user.staff is not none { return NoticeTable.rows().read_only() }
+  NoticeTable.rows().where("member_id = {user.id}").read_only()
 }
 
-pub type NoticeNames {}
-NoticeNames is tables.Shared { name = "notice_name" }
+pub type NoticeNameTable {}
+NoticeNameTable is tables.Shared { name = "notice_name" }
 
-pub fn notice_names() -> sql.Rows<NoticeNames> { NoticeNames.rows().read_only() }
-pub fn notice_names_to_keep(_: Whip) -> AllRows<NoticeNames> { NoticeNames.rows() }
+pub fn notice_names() -> sql.Rows<NoticeNameTable> { NoticeNameTable.rows().read_only() }
+pub fn notice_names_to_keep(_: Whip) -> AllRows<NoticeNameTable> { NoticeNameTable.rows() }
 
-pub type Preferences {}
-Preferences is tables.Shared { name = "preference" }
+pub type PreferenceTable {}
+PreferenceTable is tables.Shared { name = "preference" }
 
 // The office may enter a member's preferences for them.
-pub fn preferences_of(user: User, member_id: Int) -> AllRows<Preferences> {
+pub fn preferences_of(user: User, member_id: Int) -> AllRows<PreferenceTable> {
   if user.staff is none and user.id != member_id { fail error.forbidden() }
-  Preferences.rows().restrict_to("member_id = {member_id}")
+  PreferenceTable.rows().restrict_to("member_id = {member_id}")
 }
 
-pub fn all_preferences(_: Staff) -> sql.Rows<Preferences> { Preferences.rows().read_only() }
+pub fn all_preferences(_: Staff) -> sql.Rows<PreferenceTable> { PreferenceTable.rows().read_only() }

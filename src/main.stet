@@ -13,7 +13,7 @@ import ./accounts
 import ./committees
 import ./database
 import ./drafts
-import ./fills
+import ./fill_route
 import ./members
 import ./moves
 import ./notices
@@ -69,7 +69,7 @@ fn add_routes(edit router: http.Router<Bearer>) {
   drafts.add_routes(edit router)
   moves.add_routes(edit router)
   reviews.add_routes(edit router)
-  fills.add_routes(edit router)
+  fill_route.add_routes(edit router)
   publishing.add_routes(edit router)
   notices.add_routes(edit router)
   preferences.add_routes(edit router)

@@ -24,7 +24,7 @@ data NewNotice is Row { draft_id: Int, member_id: MemberId, changes: json.AsText
 pub fn send_all(whip: Whip, edit tx: Tx, draft_id: Int, plan: Plan) {
   // The rows that it inserts are one for each member, with all of their own changes and no others.
   claim if succeeds {
-    any db.Tx.insert_all<access.Notices, sql.Everyone, NewNotice>(_, _, sent, _) returned _ {
+    any db.Tx.insert_all<access.NoticeTable, sql.Everyone, NewNotice>(_, _, sent, _) returned _ {
       sent.map(row => row.member_id) == plan.chamber.workload_limits.keys() and every row in sent {
         row.draft_id == draft_id and are_own(row.changes.value, row.member_id, plan.changes)
       }

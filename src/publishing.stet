@@ -116,7 +116,7 @@ fn save(whip: Whip, edit tx: Tx, plan: Plan) {
   // If the rows were `plan.before`, then deleting and inserting these leaves `plan.after`.
   claim if succeeds {
     any delete_posts(_, _, deleted) returned _ {
-      any db.Tx.insert_all<access.Posts, sql.Everyone, Post>(_, _, inserted, _) returned _ {
+      any db.Tx.insert_all<access.PostTable, sql.Everyone, Post>(_, _, inserted, _) returned _ {
         every post: Post {
           plan.after.has(post)
             == (inserted.has(post) or plan.before.has(post) and not deleted.has(post))

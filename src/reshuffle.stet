@@ -86,11 +86,12 @@ fn Moves.reason_to_end(
 // Subcommittees have none of their own, so a place depends on at most one other.
 fn Moves.ends_place(self, chamber: Chamber, place: Post) -> Bool {
   if @appointed.has(place) { return false }
-  @asks_to_end(place)
-    or chamber.place_needed_for(place) is some(on_parent) and @asks_to_end(on_parent)
+  @drops_post(place)
+    or chamber.place_needed_for(place) is some(on_parent) and @drops_post(on_parent)
 }
 
-fn Moves.asks_to_end(self, post: Post) -> Bool {
+// The spec function `drops` says the same. It's written apart, so that one slip can't change both.
+fn Moves.drops_post(self, post: Post) -> Bool {
   not @appointed.has(post) and (@removed.has(post) or @released.has(post.member_id))
 }
 

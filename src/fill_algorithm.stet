@@ -1,5 +1,5 @@
 // Chooses the appointments that fill a draft's vacancies, one at a time and by a fixed order.
-part proofs/filling
+part proofs/fill_algorithm
 
 import json { Json }
 import ./chamber { Arrangement, Chamber, CommitteeId, Kind, MemberId, Post }

@@ -1,6 +1,6 @@
 // The terms and steps of the proof that a fill goes by its order, and leaves nothing that it could
 // fill.
-part of filling
+part of fill_algorithm
 
 spec fn Filling.has_same_inputs(self, other: Filling) -> Bool {
   identical(@plan, other.plan)

@@ -1,4 +1,5 @@
-// Fills a draft's vacancies in one call, by adding ordinary moves to it.
+// Fills a draft's vacancies in one call, by adding ordinary moves to it. fill_algorithm.stet
+// chooses them.
 import error
 import json { Json }
 import server/db { Tx }
@@ -7,7 +8,7 @@ import server/verbs { Verbs }
 import ./access { Bearer, Staff }
 import ./chamber { MemberId, Preference }
 import ./drafts
-import ./filling { Appointment, Filling, Scope, Terms, Unfilled }
+import ./fill_algorithm { Appointment, Filling, Scope, Terms, Unfilled }
 import ./moves
 import ./preferences
 import ./worked_drafts { WorkedDraft, is_plan_for }
@@ -27,10 +28,10 @@ data Request is Json {
 data Filled is Json { revision: Int, appointed: List<Appointment>, unfilled: List<Unfilled> }
 
 fn fill(staff: Staff, edit tx: Tx, id: Int, request: Request) -> Filled {
-  // The reply is what `filling.fill` made of this draft and these terms, whether or not it's a
-  // preview.
+  // The reply is what `fill_algorithm.fill` made of this draft and these terms, whether or not it's
+  // a preview.
   claim if succeeds {
-    any filling.fill(_, _, _) returned filled {
+    any fill_algorithm.fill(_, _, _) returned filled {
       is_for(filled, id, request)
         and result.appointed == filled.appointed
         and result.unfilled == filled.unfilled()
@@ -73,7 +74,7 @@ fn fill(staff: Staff, edit tx: Tx, id: Int, request: Request) -> Filled {
     wish => ((wish.member_id, wish.committee_id), wish.rank),
   )
   terms = Terms { scope: request.scope, passed_over: Set.of(request.passed_over), ranks }
-  filled = filling.fill(plan, staged, terms)
+  filled = fill_algorithm.fill(plan, staged, terms)
   appointed = filled.appointed
   moves.require_room(staged.count(), appointed.size)
 
@@ -107,7 +108,7 @@ spec fn moves_in(filled: Filling) -> Int {
   staged.appointed.size + staged.removed.size + staged.released.size + filled.appointed.size
 }
 
-spec fn are_ranks(ranks: filling.Ranks, wishes: [Preference]) -> Bool {
+spec fn are_ranks(ranks: fill_algorithm.Ranks, wishes: [Preference]) -> Bool {
   (every wish in wishes { ranks.has((wish.member_id, wish.committee_id)) })
     and every key, rank in ranks {
       wishes.has(Preference { member_id: key.0, committee_id: key.1, rank })
