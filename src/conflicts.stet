@@ -8,8 +8,8 @@ import ./reshuffle { Moves }
 pub fn overtakes(published: Plan, other: Moves) -> Bool {
   claim result == is_in_conflict(published, other)
 
-  // A draft that stays open gives and ends just the posts that it did before, so a review of it
-  // still says what it will do.
+  // A draft that stays open gives and ends just the posts that it did before, so an earlier
+  // review of it still has the right posts. Its problems, new limits and revision may have changed.
   claim if not result {
     every post: Post {
       if other.appointed.has(post) or other.ends(published.chamber, post) {

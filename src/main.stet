@@ -23,8 +23,9 @@ import ./publishing
 import ./queries
 import ./reviews
 
-// Only a publication changes a post or sends a notice, or calls the functions that close a draft.
-// So no other route goes round its claims.
+// Only a publication changes a post, sets the limits that releases give, sends a notice, keeps the
+// committees' names for notices, or calls the functions that close a draft. So no other route goes
+// round its claims.
 claim never uses access.editable_posts except [publishing.save]
 claim never uses access.editable_limits except [publishing.set_limits]
 claim never uses publishing.set_limits except [publishing.save]
