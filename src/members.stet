@@ -65,8 +65,15 @@ fn change_member(staff: Staff, edit tx: Tx, id: Int, changes: MemberChanges) {
   if limit != was { drafts.revise_for_limits(staff, edit tx, [MemberId(id)]) }
 }
 
-// It doesn't refuse the request itself, since an unknown id gets 404 in a path and 400 in a body.
-pub fn are_known(edit tx: Tx, ids: [MemberId]) -> Bool {
-  wanted = Set.of(ids).keys()
-  tx.one<Int>("select count(*) from {access.members()} where id = any({wanted})") == wanted.size
+// For an id in a route's path. Looking up one id is faster than going through `require_known`.
+pub fn find(edit tx: Tx, id: Int) -> MemberId {
+  error.found(tx.one<MemberId>("select id from {access.members()} where id = {id}"))
+}
+
+// For the ids in a batch of moves.
+pub fn require_known(edit tx: Tx, ids: [MemberId]) {
+  known = Set.of(tx.all<MemberId>("select id from {access.members()}"))
+  if not ids.all(id => known.has(id)) {
+    fail error.bad_request("A move names someone who isn't a member.", code: "unknown_member")
+  }
 }

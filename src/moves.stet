@@ -91,10 +91,7 @@ fn add_moves(staff: Staff, edit tx: Tx, id: Int, new: NewMoves) -> Revised {
   revision = drafts.revise(staff, edit tx, id)
   rows = new.moves.map(move => NewRow { draft_id: id, move: move.to_row() })
 
-  if not members.are_known(edit tx, rows.map(new_row => new_row.move.member_id)) {
-    fail error.bad_request("A move names someone who isn't a member.", code: "unknown_member")
-  }
-
+  members.require_known(edit tx, rows.map(new_row => new_row.move.member_id))
   committees.require_known(edit tx, rows.filter_map(new_row => new_row.move.committee_id))
 
   moves = access.editable_moves(staff, id)

@@ -5,7 +5,7 @@ import server/db { Tx }
 import server/http
 import server/verbs { Verbs }
 import ./access { Bearer, Staff, User }
-import ./chamber { CommitteeId, MemberId, Preference }
+import ./chamber { CommitteeId, Preference }
 import ./committees
 import ./members
 
@@ -22,7 +22,7 @@ data Preferences is Json { committee_ids: Choices }
 
 fn show_preferences(user: User, edit tx: Tx, id: Int) -> Preferences {
   rows = access.preferences_of(user, id)
-  _ = find_member(edit tx, id)
+  _ = members.find(edit tx, id)
   Preferences {
     committee_ids: tx.all<CommitteeId>("select committee_id from {rows} order by rank"),
   }
@@ -30,7 +30,7 @@ fn show_preferences(user: User, edit tx: Tx, id: Int) -> Preferences {
 
 fn set_preferences(user: User, edit tx: Tx, id: Int, new: Preferences) {
   rows = access.preferences_of(user, id)
-  member_id = find_member(edit tx, id)
+  member_id = members.find(edit tx, id)
   committees.require_known(edit tx, new.committee_ids)
   if Set.of(new.committee_ids).size < new.committee_ids.size {
     fail error.bad_request("A committee is listed twice.", code: "repeated_committee")
@@ -49,9 +49,4 @@ fn set_preferences(user: User, edit tx: Tx, id: Int, new: Preferences) {
 
 pub fn load_all(staff: Staff, edit tx: Tx) -> List<Preference> {
   tx.all<Preference>("select * from {access.all_preferences(staff)}")
-}
-
-fn find_member(edit tx: Tx, id: Int) -> MemberId {
-  if not members.are_known(edit tx, [MemberId(id)]) { fail error.not_found() }
-  MemberId(id)
 }
