@@ -1,25 +1,49 @@
 # The Committee Reshuffle
 
-An HTTP service on Postgres for a whip's office. Staff stage many committee moves as one draft. The
-service adds the removals that follow from them, judges the final arrangement against the chamber's
-limits, and suggests members for the vacancies or fills them all in one call. When the whip publishes a
-draft, it's applied all at once, each member gets a notice, and the drafts that conflict with it are
-marked as overtaken.
+This is an HTTP service for a party whip's office, and it keeps its data in Postgres. When one legislator is
+promoted, many committee places have to change hands together. Staff stage those moves as one draft, which
+may break the chamber's rules until it's finished. The service adds the removals that follow from the moves,
+judges the final arrangement, and suggests members for the vacancies or fills them all in one call. When the
+whip publishes the draft, it's applied all at once, and every member gets a notice.
+
+## The words that it uses
+- **The chamber** is the members and the committees that staff have entered. A committee may be a
+  subcommittee of another, its parent. **The office** is the whip and their staff.
+- **A post** is what one member holds on one committee. It's a place as a member, a place as a substitute,
+  or the chair. A chair also needs a place as a member, and anyone on a subcommittee needs one on its parent.
+- **A member's workload** is the number of posts that they hold, so chairing a committee counts as two. Each
+  member has a workload limit, and each committee has a number of places for members and for substitutes.
+- **A draft** is a set of moves that only the office can see, and that changes nothing until it's published.
+  A move appoints a member to a post, removes them from one, or is a release.
+- **A release** takes a member off all of their posts, as when they become a minister. It may also give them
+  a new workload limit.
+- **A review** shows what a draft would do if it were published now, and the problems that stand in its way.
+  **A fill** adds appointments to a draft for its vacancies, going by the members' preferences.
+- **A draft's revision** is a number that goes up when its moves change, or when a limit that it would
+  replace does. The whip publishes a draft by naming the revision that they reviewed, and is refused if it has
+  been revised since.
+- **A draft is overtaken** when another is published that changes a post of a member or a committee that it
+  touches, even if both would fit. It can then never be published, even if that change is undone, but it can
+  be copied and tried again. A draft that's neither published nor overtaken is **open**.
 
 ## Running it
-`stet release` builds out/main. It needs Postgres 14 or later, and creates its own tables.
+You need Postgres 14 or later, running on this machine, and curl 7.82 or later. Run all of this section in
+one shell, from the project's top. These lines build the server, create its database, and start it in the
+background. It creates its own tables.
 
+    stet release
+    createdb reshuffle
     export ADMIN_TOKEN=$(openssl rand -hex 16)    # the first whip's token
-    DATABASE_URL=postgres://localhost/reshuffle out/main
+    DATABASE_URL=postgres://localhost/reshuffle out/main &
+    curl --silent --retry 30 --retry-delay 1 --retry-connrefused 127.0.0.1:8080/healthz
 
-It listens on `HOST` and `PORT`, or 127.0.0.1:8080. Several copies can share one database, as long as they're
-all the same version. **To upgrade, stop every older copy before starting a newer one.** An older copy can
-lose what it doesn't know about, such as a release's limit, with no warning.
+If your Postgres asks for a user and a password, write them as `postgres://user:password@localhost/reshuffle`.
+The server listens on 127.0.0.1:8080, unless you set `HOST` or `PORT`. Several copies can share one database.
 
-Here Ann chairs Finance until she's promoted, and Bo takes over. Her release sets her workload limit to 0,
-so that later fills leave her off committees:
+In this example, Ann chairs Finance until she's promoted, and Bo takes over. Her release sets her workload
+limit to 0, so that later fills leave her off committees.
 
-    api() { path=$1; shift; curl -s "127.0.0.1:8080$path" -H "Authorization: Bearer $ADMIN_TOKEN" "$@"; echo; }
+    api() { route=$1; shift; curl -s "127.0.0.1:8080$route" -H "Authorization: Bearer $ADMIN_TOKEN" "$@"; echo; }
     api /members --json '{"name": "Ann", "workload_limit": 3}'    # {"id":2}
     api /members --json '{"name": "Bo", "workload_limit": 3}'     # {"id":3}
     api /committees --json '{"name": "Finance", "places": 1}'     # {"id":1}
@@ -41,9 +65,23 @@ so that later fills leave her off committees:
     api '/notices?member_id=3'   # "You are now a member of Finance. You are now the chair of Finance."
     api '/notices?member_id=2'   # "You are no longer the chair of Finance. … Your workload limit is now 0."
 
+    kill $!    # Stops the server
+
+## Upgrading
+1. **Stop every older copy before you start a newer one.** Copies that share a database have to be the same
+   version. An older one can lose what it doesn't know about, such as a release's limit, with no warning.
+2. **Start the new version,** which brings the database up to date by itself. Don't go back afterward. An
+   older version may still start, but the database may refuse its publications.
+3. **Review the open drafts again before you publish them.** Early versions didn't revise a draft when a
+   member's limit changed, and upgrading changes no revision. So a review from before the upgrade may be out
+   of date, although its revision is still accepted.
+
+Early versions didn't save the committees' names with a notice. Their notices keep the wording that they had
+when the database was upgraded.
+
 ## The API
-Every call but `GET /healthz` has a bearer token. The whip may do all that staff may, and staff all that
-a member may.
+Every call but `GET /healthz` needs a bearer token. The whip may do all that staff may, and staff may do all
+that a member may.
 
 | Route | Who | What it takes or gives |
 |-|-|-|
@@ -64,44 +102,76 @@ a member may.
 | `POST /drafts/:id/fill` | staff | `revision`, and optionally `scope`, `passed_over` and `preview`. Gives `revision`, `appointed` and `unfilled` |
 | `POST /drafts/:id/publish` | whip | The `revision` that was reviewed. Gives the ids of the drafts `overtaken` |
 
-- **A post** is a `member_id`, a `committee_id` and a `kind`: `member`, `substitute` or `chair`. A
-  chair also needs a place as a member.
-- **A move's** `action` is to `appoint` to a post, `remove` from one, or `release` a member from all
-  of theirs. Their order doesn't matter.
-- **A release** may have a `workload_limit` from 0 to 30, which becomes the member's when the draft is
-  published. The draft's own appointments have to fit it. A review's `new_limits` has the `member_id` and
-  `workload_limit` of each limit that would change, by member id. If a member's does, their notice has
-  `workload_limit`, and its `text` ends by saying so.
-- **A draft's** `revision` goes up when its moves change. It also goes up when a member's limit changes, by
-  hand or by a publication, if the draft releases them with a limit and stays open. One call raises it by
-  one, however many limits it changes. Setting a limit to what it already is changes no revision.
-- **A lost post's** `reason` is `removed` or `released`, or else it followed automatically:
+### Moves
+- A post is written as a `member_id`, a `committee_id` and a `kind`, which is `member`, `substitute` or
+  `chair`.
+- A move's `action` is `appoint` or `remove`, with a post's fields, or `release`, with a `member_id`. The
+  order of a draft's moves doesn't matter.
+- A release may have a `workload_limit` from 0 to 30, which becomes the member's when the draft is published.
+  The draft's own appointments have to fit it.
+
+### Reviews
+- A problem's `type` is `over_places`, `over_workload`, `missing_place`, `member_and_substitute` or
+  `not_held`. The last means that the draft removes a post that isn't held, which is likely a slip.
+- A lost post's `reason` is `removed` or `released` if a move asked for it. If it followed automatically, it's
   `left_committee` (it needed a place that ended), `chair_replaced`, or `made_member` (for a substitute).
-- **A notice's** `text` keeps the names that its committees and their parents had when it was sent.
-- **A problem's** `type` is `over_places`, `over_workload`, `missing_place`, `member_and_substitute`
-  or `not_held`.
-- **Publishing is refused** with 409 and a `code` of `has_problems`, `no_changes`, `revised`,
-  `overtaken` or `published`.
-- **A fill** adds `appoint` moves, in the order that NOTES.md gives. Its `scope` is `opened`, the default,
-  which brings each committee's members, substitutes and chairs back up to the published numbers, or `all`
-  for every place and chair. It gives nothing to the member ids in `passed_over`, and saves nothing if
-  `preview` is true. Each post `appointed` has the member's `rank`, which is null if they didn't list the
-  committee. Each vacancy that's left `unfilled` has its `open_places` in that scope.
-- **A fill or its preview is refused** with 409 and the first that applies of `published` or `overtaken`,
-  `revised`, `has_problems` and `too_many_moves`, or with 400 and `unknown_member`.
-- **A list** has up to 100 `items`. Pass its `next` as `?after=` for more, and `?limit=` for fewer.
-- **A name in the query** that the route doesn't take gives 400, with that name as its `field`, and nothing
-  is done. A list takes `after`, `limit` and its filters above, and other routes take none. `/healthz`
-  ignores its query.
-- **A write that's repeated** with the same `idempotency-key` header is done once. Setting preferences
-  and replacing a token ignore that header, and are done each time. If several lists of preferences are sent
-  for a member at once, each is accepted, and one of them stands.
-- **The limits** are 2,000 members, 500 committees, 30 posts and 50 preferences for each member, 100
-  open drafts, and 10,000 moves in each. With all of those reached, publishing takes about 5 seconds.
-  If other writes keep getting in its way it takes two or three times that, and they wait for its last try.
-  A fill takes about a second, or about three if other writes keep getting in its way.
+- `new_limits` has the `member_id` and `workload_limit` of each limit that would change, by member id.
+
+### Revisions and publishing
+- A draft's `revision` goes up when its moves change. It also goes up when a member's limit changes, by hand
+  or by a publication, if the draft releases them with a limit and stays open.
+- One call raises a revision by one, however many limits it changes. Setting a limit to what it already is
+  changes no revision.
+- Publishing is refused with 409 and a `code`, which is the first that applies of `published` or `overtaken`,
+  `revised`, `has_problems` and `no_changes`. The last means that no post and no limit would change.
+
+### Fills
+- A fill adds `appoint` moves, in the order that NOTES.md gives. It gives nothing to the member ids in
+  `passed_over`, and saves nothing if `preview` is true.
+- The default `scope` is `opened`, which brings each committee's members, substitutes and chairs back up to the
+  published numbers. The scope `all` fills every place and chair.
+- Each post in `appointed` has the member's `rank` for the committee, which is null if they didn't list it.
+  Each vacancy in `unfilled` has its `open_places` in that scope.
+- A fill or its preview is refused with the first that applies of `published` or `overtaken`, `revised`,
+  `unknown_member` (for an id in `passed_over`), `has_problems` and `too_many_moves`. The status is 400 for
+  `unknown_member`, and 409 for the others.
+
+### Notices
+- Each publication sends every member a notice, which says so if their own posts haven't changed.
+- If it changes a member's limit, their notice has `workload_limit`, and its `text` ends by saying so.
+- A notice's `text` keeps the names that its committees and their parents had when it was sent.
+
+### Lists, queries and repeats
+- A list has up to 100 `items`. Pass its `next` as `?after=` for more, and `?limit=` for fewer.
+- A list takes those two names and its filters in the table, and other routes take no names in their query.
+  Any other name gives 400, with that name as its `field`, and nothing is done. `/healthz` ignores its query.
+- A write that's repeated with the same `idempotency-key` header is done once. Setting preferences and
+  replacing a token ignore that header, and are done each time.
+- If several lists of preferences are sent for a member at once, each is accepted, and one of them stands.
+
+### Sizes and speed
+- The service holds up to 2,000 members, 500 committees, 30 posts and 50 preferences for each member, 100 open
+  drafts, and 10,000 moves in each draft. A name or a title has up to 200 characters, and can't be blank.
+- At those sizes, publishing takes about 5 seconds. If other writes keep getting in its way, it takes two or
+  three times that, and they wait for its last try.
+- A fill takes about a second, or about three if other writes keep getting in its way.
 
 ## What's proved and what's tested
+SPEC.md's promises are kept by proofs, by the database and by tests. A proof covers every input, but not the
+SQL that reads and saves it.
+- **A published arrangement never exceeds a committee's places or a member's workload limit.** That's proved of
+  every arrangement that a publication hands over to be saved, and the database checks it again at each
+  commit. Only the database stops a limit from being lowered by hand past what's published.
+- **Every chair sits on their committee, and everyone on a subcommittee sits on its parent.** That's proved,
+  and checked by the database, in the same way.
+- **Members can't see drafts.** It's proved that only the office may call the routes for drafts. That the
+  members' own routes give nothing away is only tested.
+- **An overtaken draft can't be published.** It's proved that a publication marks just the open drafts that
+  conflict with it, and that only an open draft is published. The database never lets a draft be reopened.
+- **A draft is applied all at once, with a notice for each member.** A publication is one transaction, and the
+  database refuses it without its notices. That it stays whole through crashes and races is only tested.
+- **The automatic removals and the suggestions are right.** Both are proved, as far as the lists below say.
+
 ### Proved
 The rules below hold for any chamber, arrangement and moves. Their proofs start from what's been read from
 the database, and end with what's handed over to be saved. For every rule, this much is only tested:
@@ -109,7 +179,7 @@ the database, and end with what's handed over to be saved. For every rule, this 
 - That a good request succeeds, and which refusal a bad one gets.
 - That the rules survive crashes, and requests that come at the same time.
 
-The rules:
+These are the rules that are proved:
 - **Limits.** A draft is only published if its final arrangement fits every committee's places and
   every workload limit, every chair sits on their committee, and everyone on a subcommittee sits on its
   parent. A review finds no problems exactly when that's so, nobody substitutes where they're a member,
